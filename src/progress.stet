@@ -2,6 +2,9 @@
 
 pub type Amount = Int where it >= 0, "can't be below zero"
 
+// Amounts of currencies or items by name, as a reward or a refund gives them.
+pub type Bundle = Map<Text, Amount>
+
 // `stats` has whatever the game records about a level, such as its stars or the best time.
 pub data Level { completed: Bool, stats: Map<Text, Int> = Map() }
 

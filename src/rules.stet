@@ -1,20 +1,31 @@
 // The game's rules for combining two saves, as its rules file gives them.
 import json { Json }
+import ./progress { Bundle }
 
 // Which value a level keeps when both saves have recorded the same statistic.
 pub type StatRule = highest | lowest | sum
 
-pub data Rules { levels: Map<Text, StatRule> = Map() }
+// A permanent product is only of use once, so a player who has bought it in both saves gets a
+// refund.
+pub type ProductRule = consumable | permanent(Permanent)
+pub data Permanent { refund: Bundle = Map() }
+pub ProductRule is Json { tag = :member("kind") }
+
+pub data Rules { levels: Map<Text, StatRule> = Map(), purchases: Map<Text, ProductRule> = Map() }
 
 pub Rules is Json
 
 // Why two saves can't be combined. The merger refuses, and doesn't guess.
-pub type Conflict = no_rule(section: Text, name: Text) | too_large(name: Text)
+pub type Conflict =
+  | no_rule(section: Text, name: Text)
+  | receipt_differs(receipt: Text)
+  | too_large(name: Text)
 
 pub Conflict is Shown {
   fn text(self) -> LogLine {
     match self {
       :no_rule(section, name) => "the rules for {section} don't cover {name}"
+      :receipt_differs(receipt) => "receipt {receipt} is for a different product in each save"
       :too_large(name) => "the combined {name} would be too large to save"
     }
   }
