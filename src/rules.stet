@@ -11,7 +11,16 @@ pub type ProductRule = consumable | permanent(Permanent)
 pub data Permanent { refund: Bundle = Map() }
 pub ProductRule is Json { tag = :member("kind") }
 
-pub data Rules { levels: Map<Text, StatRule> = Map(), purchases: Map<Text, ProductRule> = Map() }
+// What becomes of the earned part of a balance. `highest` suits something that refills, like
+// energy.
+pub type CurrencyRule = sum | highest
+
+pub data Rules {
+  levels: Map<Text, StatRule> = Map(),
+  purchases: Map<Text, ProductRule> = Map(),
+  currencies: Map<Text, CurrencyRule> = Map(),
+  rewards: Map<Text, Bundle> = Map(),  // What each one-time reward gives.
+}
 
 pub Rules is Json
 

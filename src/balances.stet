@@ -1,0 +1,136 @@
+// Combines the balances of two saves, less the rewards that both have collected.
+import ./progress { Amount, Balance, Bundle }
+import ./rules { Conflict, CurrencyRule, Rules, add }
+
+// How one combined balance was worked out.
+pub data Settlement {
+  rule: CurrencyRule,
+  account: Balance,
+  guest: Balance,
+  taken_back: Amount,  // The part of the duplicate rewards that was still there.
+  forgiven: Amount,    // The part that had already been spent.
+  refunded: Amount,
+  combined: Balance,
+}
+
+pub spec fn held(balances: Map<Text, Balance>, name: Str) -> Balance {
+  balances.get(name) else Balance {}
+}
+
+pub spec fn worth(bundles: Map<Text, Bundle>, name: Str) -> Int {
+  bundles.values().sum(bundle => bundle.get(name) else 0)
+}
+
+// `duplicated` is what the rewards that are in both saves gave to each of them.
+pub spec fn counts_once(line: Settlement, duplicated: Int) -> Bool {
+  match line.rule {
+    :sum => line.combined.earned == max(0, line.account.earned + line.guest.earned - duplicated)
+      and line.combined.earned == line.account.earned + line.guest.earned - line.taken_back
+      and line.taken_back + line.forgiven == duplicated
+    :highest => line.combined.earned == max(line.account.earned, line.guest.earned)
+      and line.taken_back == 0
+      and line.forgiven == 0
+  }
+}
+
+fn settle(
+  name: Str,
+  rule: CurrencyRule,
+  account: Balance,
+  guest: Balance,
+  duplicated: Amount,
+  refunded: Amount,
+) -> Settlement {
+  // A refund is for money, so it counts as paid for.
+  paid = add(name, add(name, account.paid, guest.paid), refunded)
+  (pooled, owed) = match rule {
+    :sum => (add(name, account.earned, guest.earned), duplicated)
+    // Only one save's balance is kept, and so only one copy of any reward.
+    :highest => (max(account.earned, guest.earned), 0)
+  }
+
+  taken_back = min(owed, pooled)
+  Settlement {
+    rule,
+    account,
+    guest,
+    taken_back,
+    forgiven: owed - taken_back,
+    refunded,
+    combined: Balance { earned: pooled - taken_back, paid },
+  }
+}
+
+fn total(bundles: Map<Text, Bundle>, name: Str) -> Amount {
+  claim if succeeds { result == worth(bundles, name) }
+
+  var sum: Amount = 0
+  for _, bundle in bundles { sum = add(name, sum, bundle.get(name) else 0) }
+  sum
+}
+
+// Returns what each reward that's in both saves gave.
+pub fn duplicates(rules: Rules, account: Set<Text>, guest: Set<Text>) -> Map<Text, Bundle> {
+  claim if succeeds {
+    every reward: Text {
+      if account.has(reward) and guest.has(reward) {
+        result.has(reward) and result.get(reward) == rules.rewards.get(reward)
+      } else {
+        not result.has(reward)
+      }
+    }
+  }
+
+  var found = Map<Text, Bundle>()
+  for reward in guest {
+    if not account.has(reward) { continue }
+    found[reward] = rules.rewards.get(reward) else fail Conflict.no_rule("rewards", reward)
+  }
+
+  found
+}
+
+// Settles each currency or item that either save holds, or that a duplicate or a refund gives.
+pub fn combine(
+  rules: Rules,
+  account: Map<Text, Balance>,
+  guest: Map<Text, Balance>,
+  duplicates: Map<Text, Bundle>,
+  refunds: Map<Text, Bundle>,
+) -> Map<Text, Settlement> {
+  claim if succeeds {
+    every name: Text {
+      if account.has(name) or guest.has(name) { result.has(name) }
+    }
+  }
+
+  claim if succeeds {
+    every name, line in result {
+      rules.currencies.get(name) == line.rule
+        and line.account == held(account, name)
+        and line.guest == held(guest, name)
+        and line.refunded == worth(refunds, name)
+        and line.combined.paid == line.account.paid + line.guest.paid + line.refunded
+        and counts_once(line, worth(duplicates, name))
+    }
+  }
+
+  var names = Set.of(account.keys())
+  names.extend(guest.keys())
+  for _, bundle in duplicates { names.extend(bundle.keys()) }
+  for _, bundle in refunds { names.extend(bundle.keys()) }
+
+  var lines = Map<Text, Settlement>()
+  for name in names {
+    lines[name] = settle(
+      name,
+      rules.currencies.get(name) else fail Conflict.no_rule("currencies", name),
+      account.get(name) else Balance {},
+      guest.get(name) else Balance {},
+      total(duplicates, name),
+      total(refunds, name),
+    )
+  }
+
+  lines
+}

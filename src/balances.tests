@@ -1,0 +1,59 @@
+const game = Rules {
+  currencies: Map.of_pairs([("coins", :sum), ("energy", :highest)]),
+  rewards: Map.of_pairs([("welcome", Map.of_pairs([("coins", 500)]))]),
+}
+
+fn giving(name: Str, amounts: [Amount]) -> Map<Text, Bundle> {
+  var bundles = Map<Text, Bundle>()
+  for index, amount in amounts { bundles["gift {index}"] = Map.of_pairs([(name, amount)]) }
+  bundles
+}
+
+fn settled(name: Str, account: Balance, guest: Balance, duplicated: [Amount]) -> Settlement {
+  in_account = Map<Text, Balance>.of_pairs([(name, account)])
+  in_guest = Map<Text, Balance>.of_pairs([(name, guest)])
+  combine(game, in_account, in_guest, giving(name, duplicated), Map())[name]
+}
+
+test "a duplicate that's still there is taken back" {
+  line = settled("coins", Balance { earned: 600 }, Balance { earned: 700 }, [500, 100])
+  expect (line.combined.earned, line.taken_back, line.forgiven) == (700, 600, 0)
+}
+
+test "a duplicate that one save has spent comes out of the other's coins" {
+  line = settled("coins", Balance { earned: 500 }, Balance { earned: 0 }, [500])
+  expect (line.combined.earned, line.taken_back, line.forgiven) == (0, 500, 0)
+}
+
+test "what's been spent is forgiven, and never taken from what was paid for" {
+  line = settled("coins", Balance { earned: 50, paid: 900 }, Balance { earned: 70, paid: 9 }, [500])
+  expect line.combined == Balance { earned: 0, paid: 909 }
+  expect (line.taken_back, line.forgiven) == (120, 380)
+}
+
+test "the higher balance has one copy of a reward already" {
+  line = settled("energy", Balance { earned: 3, paid: 1 }, Balance { earned: 5, paid: 2 }, [4])
+  expect line.combined == Balance { earned: 5, paid: 3 }
+}
+
+test "a refund or a spent duplicate needs no balance in either save" {
+  line = combine(game, Map(), Map(), giving("coins", [500]), giving("coins", [30]))["coins"]
+  expect line.combined == Balance { earned: 0, paid: 30 } and line.forgiven == 500
+  expect combine(game, Map(), Map(), Map(), giving("coins", [30]))["coins"].refunded == 30
+}
+
+test "only a reward that's in both saves is a duplicate, and needs a rule" {
+  expect duplicates(game, Set.of(["welcome", "a"]), Set.of(["b", "welcome"])) == game.rewards
+  expect duplicates(game, Set.of(["a"]), Set.of(["a"])) fails Conflict.no_rule("rewards", "a")
+}
+
+test "a balance needs a rule, and has to fit" {
+  expect settled("gold", Balance {}, Balance {}, []) fails Conflict.no_rule("currencies", "gold")
+
+  most = Int.max_value()
+  full = each(Balance { earned: most }, Balance { paid: most })
+  expect settled("coins", full, Balance { earned: 1, paid: 1 }, []) fails Conflict.too_large(
+    "coins"
+  )
+  expect settled("coins", Balance {}, Balance {}, [most, 1]) fails Conflict.too_large("coins")
+}
