@@ -18,6 +18,8 @@ pub spec fn held(balances: Map<Text, Balance>, name: Str) -> Balance {
 }
 
 pub spec fn worth(bundles: Map<Text, Bundle>, name: Str) -> Int {
+  claim result >= 0
+
   bundles.values().sum(bundle => bundle.get(name) else 0)
 }
 

@@ -1,0 +1,108 @@
+// Plays two games by generated steps, and compares their merge with one ledger of both.
+import ./progress { Balance }
+import ./rules { Permanent }
+
+table Reward | coins: Int {
+  welcome    | 500
+  first_win  | 100
+  kaamos     | 30
+}
+
+type Stage = forest | lake
+
+type Step =
+  | win(Stage, stars: u8)
+  | lose(Stage)
+  | collect(Reward)
+  | earn(u8)
+  | spend(u16)
+  | buy_coins(u8)
+  | buy_no_ads
+
+const refund = 75
+
+fn game() -> Rules {
+  Rules {
+    levels: Map.of_pairs([("stars", :highest)]),
+    purchases: Map.of_pairs([
+      ("coin_pouch", :consumable),
+      ("no_ads", :permanent(Permanent { refund: Map.of_pairs([("coins", refund)]) })),
+    ]),
+    currencies: Map.of_pairs([("coins", :sum)]),
+    rewards: Map.of(Reward.all, reward => (reward.name, Map.of_pairs([("coins", reward.coins)]))),
+  }
+}
+
+// What one person did across both games. The Set is what makes a reward count once.
+data Ledger {
+  best_stars: Map<Text, Int> = Map(),
+  rewards: Set<Reward> = Set(),
+  earned: Int = 0,
+  spent: Int = 0,
+  paid: Int = 0,
+  receipts: Int = 0,
+}
+
+fn play(steps: [Step], edit ledger: Ledger) -> Progress {
+  var played = Progress {}, coins = Balance {}
+  for step in steps {
+    match step {
+      :win(stage, stars) => {
+        edit level = played.levels.get_or_insert(stage.name, Level { completed: true })
+        level.completed = true
+        level.stats["stars"] = max(level.stats.get("stars") else 0, Int(stars))
+        ledger.best_stars[stage.name] = max(ledger.best_stars.get(stage.name) else 0, Int(stars))
+      }
+      :lose(stage) => _ = played.levels.get_or_insert(stage.name, Level { completed: false })
+      :collect(reward) => if not played.rewards.has(reward.name) {
+        played.rewards.add(reward.name)
+        coins.earned += reward.coins
+        ledger.rewards.add(reward)
+      }
+      :earn(amount) => {
+        coins.earned += amount
+        ledger.earned += amount
+      }
+      :spend(wanted) => {
+        amount = min(Int(wanted), coins.earned)
+        coins.earned -= amount
+        ledger.spent += amount
+      }
+      :buy_coins(amount) => {
+        ledger.receipts += 1
+        played.purchases["receipt {ledger.receipts}"] = "coin_pouch"
+        coins.paid += amount
+        ledger.paid += amount
+      }
+      :buy_no_ads => {
+        ledger.receipts += 1
+        played.purchases["receipt {ledger.receipts}"] = "no_ads"
+      }
+    }
+  }
+
+  played.balances["coins"] = coins
+  played
+}
+
+test "a merge gives what one person would have had" (as_account: List<Step>, as_guest: List<Step>) {
+  var ledger = Ledger {}
+  account = play(as_account, edit ledger)
+  guest = play(as_guest, edit ledger)
+  merged = combine(game(), account, guest)
+
+  fair_share = ledger.earned + ledger.rewards.keys().sum(reward => reward.coins) - ledger.spent
+  paid_twice = as_account.has(:buy_no_ads) and as_guest.has(:buy_no_ads)
+  paid = ledger.paid + if paid_twice { refund } else { 0 }
+  expect merged.progress.balances["coins"] == Balance { earned: max(fair_share, 0), paid }
+  expect merged.report.balances["coins"].forgiven == max(-fair_share, 0)
+  expect merged.progress.purchases.size == ledger.receipts
+  expect merged.progress.rewards == Set.of(ledger.rewards.keys().map(reward => "{reward.name}"))
+
+  for name, level in merged.progress.levels {
+    expect level.completed == ledger.best_stars.has(name)
+    expect level.stats.get("stars") == ledger.best_stars.get(name)
+  }
+
+  for name, _ in ledger.best_stars { expect merged.progress.levels.has(name) }
+}
