@@ -1,6 +1,8 @@
-// Puts saves into words for the player.
+// Puts saves and merges into words for the player.
 import printf
-import ./progress { Progress }
+import ./balances { Settlement }
+import ./merge { LevelChange, Report }
+import ./progress { Bundle, Progress }
 import ./saves { Save }
 
 // Names come from the save files, so none may start a line of its own or steer the terminal.
@@ -22,4 +24,102 @@ pub fn save(shown: Save) -> List<Text> {
     :guest(guest) => ["Guest {guest.id}"] + holdings(guest.progress)
     :account(account) => ["Account {account.id}"] + holdings(account.progress)
   }
+}
+
+fn amounts(bundle: Bundle) -> Text {
+  if bundle.is_empty() { return "nothing" }
+  bundle.map((name, amount) => "{amount.with_commas()} {name}").join(", ")
+}
+
+fn level_line(name: Str, change: LevelChange) -> Text {
+  status = if change.before is some(before) and before.completed {
+    "already completed"
+  } else if change.after.completed {
+    "completed as a guest"
+  } else {
+    "not completed yet"
+  }
+
+  stats = change.after.stats.map((stat, now) => {
+    if change.before is some(before) and before.stats.get(stat) is some(was) and was != now {
+      "{stat} {now.with_commas()} (was {was.with_commas()})"
+    } else {
+      "{stat} {now.with_commas()}"
+    }
+  })
+
+  if stats.is_empty() { "{name}: {status}" } else { "{name}: {status}; {stats.join(", ")}" }
+}
+
+fn purchase_lines(report: Report) -> List<Text> {
+  added = report.new_purchases.map((receipt, product) => "{product}: added, with receipt {receipt}")
+  shared = report.shared_purchases.map((receipt, product) => {
+    "{product}: already in the account, with receipt {receipt}"
+  })
+
+  refunded = report.refunds.map((product, refund) => {
+    outcome = if refund.is_empty() { "and has no refund" } else { "so you get {amounts(refund)}" }
+    "{product}: paid for in both saves, {outcome}"
+  })
+
+  added + shared + refunded
+}
+
+fn reward_lines(report: Report) -> List<Text> {
+  kept = report.new_rewards.map(reward => "{reward}: collected only as a guest, and kept")
+  duplicates = report.duplicate_rewards.map((reward, gave) => {
+    "{reward}: collected in both saves, and counted once ({amounts(gave)})"
+  })
+
+  kept + duplicates
+}
+
+fn earned_working(line: Settlement) -> Text {
+  account = "{line.account.earned.with_commas()} in the account"
+  guest = "{line.guest.earned.with_commas()} as a guest"
+  match line.rule {
+    :highest => "the higher of {account} and {guest}"
+    :sum if line.taken_back == 0 => "{account} + {guest}"
+    :sum => "{account} + {guest} - {line.taken_back.with_commas()} from duplicate rewards"
+  }
+}
+
+fn paid_working(line: Settlement) -> Text {
+  account = "{line.account.paid.with_commas()} in the account"
+  guest = "{line.guest.paid.with_commas()} as a guest"
+  if line.refunded == 0 { return "{account} + {guest}" }
+  "{account} + {guest} + {line.refunded.with_commas()} refunded"
+}
+
+fn balance_lines(name: Str, line: Settlement) -> List<Text> {
+  total = i128(line.combined.earned) + line.combined.paid  // Each part may be as large as an Int.
+  var lines: List<Text> = ["{name}: {"{total}".with_commas()}"]
+  if line.account.earned > 0 or line.guest.earned > 0 {
+    lines.push("  earned: {earned_working(line)} = {line.combined.earned.with_commas()}")
+  }
+
+  if line.forgiven > 0 {
+    lines.push("  forgiven: {line.forgiven.with_commas()} from duplicate rewards, already spent")
+  }
+
+  if line.combined.paid > 0 {
+    lines.push("  paid: {paid_working(line)} = {line.combined.paid.with_commas()}")
+  }
+
+  lines
+}
+
+fn section(title: Str, lines: [Text]) -> List<Text> {
+  if lines.is_empty() { return ["{title}: nothing to add"] }
+  var all: List<Text> = [title]
+  for line in lines { all.push("  {line}") }
+  all
+}
+
+pub fn itemized(report: Report) -> List<Text> {
+  balances = report.balances.entry_list().flat_map(entry => balance_lines(entry.key, entry.value))
+  section("Levels", report.levels.map((name, change) => level_line(name, change)))
+    + section("Purchases", purchase_lines(report))
+    + section("One-time rewards", reward_lines(report))
+    + section("Balances", balances)
 }

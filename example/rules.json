@@ -1,0 +1,14 @@
+{
+  "levels": { "stars": "highest", "seconds": "lowest", "attempts": "sum" },
+  "purchases": {
+    "no_ads": { "kind": "permanent", "refund": { "gems": 100 } },
+    "gem_pouch": { "kind": "consumable" }
+  },
+  "currencies": { "coins": "sum", "gems": "sum", "energy": "highest", "reindeer_hat": "sum" },
+  "rewards": {
+    "welcome": { "coins": 500, "gems": 10 },
+    "first_win": { "coins": 100, "energy": 2 },
+    "juhannus_event": { "gems": 25 },
+    "kaamos_event": { "reindeer_hat": 1 }
+  }
+}
