@@ -1,0 +1,45 @@
+// Tells from the two saves alone how far a merge between them has got.
+import ./saves { Account, Guest }
+
+pub type Standing =
+  | free       // The guest belongs to nobody.
+  | reserved   // It's reserved for this account, whose save shows that the merge wasn't committed.
+  | committed  // The account has the guest's progress.
+  // The guest is this account's, but the account's save knows nothing of it. That's an older copy,
+  // such as a backup, and a newer one may have the guest's progress.
+  | unrecorded
+
+pub type Refusal = taken(account: Text) | copy_of_absorbed | played_since
+
+pub Refusal is Shown {
+  fn text(self) -> LogLine {
+    match self {
+      :taken(account) => "this guest is reserved for account {account}, or absorbed by it"
+      :copy_of_absorbed => "the account has already absorbed another copy of this guest"
+      :played_since =>
+        "the guest has changed since the account absorbed it; both are left as they are"
+    }
+  }
+}
+
+pub fn of(guest: Guest, account: Account) -> Standing {
+  absorption = account.absorbed.get(guest.id)
+  holder = guest.holder() else {
+    if absorption is not none { fail Refusal.copy_of_absorbed }
+    return :free
+  }
+
+  if holder != account.id { fail Refusal.taken(holder) }
+  if absorption is some(taken) {
+    // To call this finished would lose whatever the guest has bought or completed since.
+    if taken.guest_progress != guest.progress { fail Refusal.played_since }
+    return :committed
+  }
+
+  if guest.status is :reserved(reservation)
+      and account.expecting.get(guest.id) == reservation.token {
+    :reserved
+  } else {
+    :unrecorded
+  }
+}
