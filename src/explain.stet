@@ -3,10 +3,11 @@ import printf
 import ./balances { Settlement }
 import ./merge { LevelChange, Report }
 import ./progress { Bundle, Progress }
-import ./saves { Save }
+import ./saves { Guest, Save }
+import ./transfer { Outcome }
 
 // Names come from the save files, so none may start a line of its own or steer the terminal.
-pub fn page(lines: [Text]) -> Text {
+fn page(lines: [Text]) -> Text {
   lines.map(line => printf.replace_control_chars(line) + "\n").join("")
 }
 
@@ -17,13 +18,6 @@ fn holdings(progress: Progress) -> List<Text> {
   }
 
   lines
-}
-
-pub fn save(shown: Save) -> List<Text> {
-  match shown {
-    :guest(guest) => ["Guest {guest.id}"] + holdings(guest.progress)
-    :account(account) => ["Account {account.id}"] + holdings(account.progress)
-  }
 }
 
 fn amounts(bundle: Bundle) -> Text {
@@ -116,10 +110,43 @@ fn section(title: Str, lines: [Text]) -> List<Text> {
   all
 }
 
-pub fn itemized(report: Report) -> List<Text> {
+fn itemized(report: Report) -> List<Text> {
   balances = report.balances.entry_list().flat_map(entry => balance_lines(entry.key, entry.value))
   section("Levels", report.levels.map((name, change) => level_line(name, change)))
     + section("Purchases", purchase_lines(report))
     + section("One-time rewards", reward_lines(report))
     + section("Balances", balances)
+}
+
+fn guest_heading(guest: Guest) -> Text {
+  match guest.status {
+    :free => "Guest {guest.id}, free to play"
+    :reserved(reservation) => "Guest {guest.id}, reserved for account {reservation.account}"
+    :absorbed(owner) => "Guest {guest.id}, absorbed by account {owner.account}"
+  }
+}
+
+pub fn save(shown: Save) -> Text {
+  match shown {
+    :guest(guest) => page([guest_heading(guest)] + holdings(guest.progress))
+    :account(account) => {
+      merges = account.absorbed.entry_list().flat_map(entry => {
+        ["", "When guest {entry.key} joined:"] + itemized(entry.value.report)
+      })
+
+      page(["Account {account.id}"] + holdings(account.progress) + merges)
+    }
+  }
+}
+
+pub fn merged(outcome: Outcome) -> Text {
+  joined = if outcome.is_new { "has joined" } else { "had already joined" }
+  heading = "Guest {outcome.guest_id} {joined} account {outcome.account.id}."
+  page([heading] + itemized(outcome.report()))
+}
+
+pub fn preview(outcome: Outcome) -> Text {
+  if not outcome.is_new { return merged(outcome) }
+  joining = "guest {outcome.guest_id} joining account {outcome.account.id}"
+  page(["Preview of {joining}. Nothing has been changed."] + itemized(outcome.report()))
 }

@@ -1,37 +1,102 @@
-// Reads the save folders and the rules file.
+// Reads and writes the save folders, and reads the rules file.
+import file_changes { Snapshot }
 import io
 import system
 import ./rules { Rules }
 import ./saves { Account, Guest, Save }
 
+// Long enough for another merge to end. A game that's running holds its lock for longer.
+const lock_wait = 5s
+
 // A file that can't be used, and why not.
 pub data BadFile { path: Text, reason: Text }
+
+// Another program has a save folder's lock.
+pub data InUse { folder: Text }
+
+// The new save may or may not be in place, so the command has to stop.
+pub data WriteFailed { cause: io.Error }
 
 pub BadFile is Shown {
   fn text(self) -> LogLine { "{@path}: {system.unquoted_line(@reason)}" }
 }
 
-fn save_path(folder: Path) -> Path { "{folder}/save.json" }
+pub InUse is Shown {
+  fn text(self) -> LogLine { "{@folder} is in use by the game or by another merge" }
+}
 
-pub fn read_save(folder: Path) -> Save {
-  path = save_path(folder)
+pub WriteFailed is Shown {
+  fn text(self) -> LogLine { "{@cause}; run `savemerge recover` on the same folders" }
+}
+
+// A save.json, and its contents when this run last read or wrote it.
+type SaveFile { path: Path, seen: Snapshot }
+
+fn load(folder: Path) -> (Save, SaveFile) {
+  path: Path = "{folder}/save.json"
   contents = io.read(path)
-  saves.decode(contents) catch e { fail BadFile { path: path.display(), reason: "{e}" } }
+  save = saves.decode(contents) catch e { fail BadFile { path: path.display(), reason: "{e}" } }
+  (save, SaveFile { path, seen: Snapshot { bytes: contents } })
 }
 
-pub fn read_guest(folder: Path) -> Guest {
-  :guest(guest) = read_save(folder)
-    else fail BadFile { path: folder.display(), reason: "this is an account's save, not a guest's" }
-
-  guest
+// Replaces the file in one rename, and syncs it and its folder. It fails if a program that ignores
+// the lock has written the file meanwhile.
+fn SaveFile.replace(edit self, save: Save) {
+  contents = saves.encode(save).into_bytes()
+  @seen.replace_if_unchanged(@path, contents) catch cause { fail WriteFailed { cause } }
+  @seen = Snapshot { bytes: contents }
 }
 
-pub fn read_account(folder: Path) -> Account {
-  :account(account) = read_save(folder)
-    else fail BadFile { path: folder.display(), reason: "this is a guest's save, not an account's" }
-
-  account
+// The folder is locked, and not save.json, since each write puts a new file at that name. The
+// kernel releases the lock if the program is killed.
+fn lock(folder: Path) -> io.Lock {
+  io.lock("{folder}/", lock_wait) catch io.Error { reason: :busy, .. } {
+    fail InUse { folder: folder.display() }
+  }
 }
+
+// A guest's save and an account's, with both folders locked until this is dropped.
+pub type Pair {
+  pub readonly guest: Guest,
+  pub readonly account: Account,
+  guest_file: SaveFile,
+  account_file: SaveFile,
+  locks: (io.Lock, io.Lock),
+}
+
+pub fn Pair.open(guest_folder: Path, account_folder: Path) -> Pair {
+  if io.is_same_file(guest_folder, account_folder) {
+    fail BadFile { path: guest_folder.display(), reason: "a save can't be merged into itself" }
+  }
+
+  // Every run locks a guest before an account, so two merges never wait for each other.
+  guest_lock = lock(guest_folder)
+  (:guest(guest), guest_file) = load(guest_folder) else fail BadFile {
+    path: guest_folder.display(),
+    reason: "this is an account's save, not a guest's",
+  }
+
+  account_lock = lock(account_folder)
+  (:account(account), account_file) = load(account_folder) else fail BadFile {
+    path: account_folder.display(),
+    reason: "this is a guest's save, not an account's",
+  }
+
+  Pair { guest, account, guest_file, account_file, locks: (guest_lock, account_lock) }
+}
+
+pub fn Pair.save_guest(edit self, take guest: Guest) {
+  @guest_file.replace(:guest(guest))
+  @guest = guest
+}
+
+pub fn Pair.save_account(edit self, take account: Account) {
+  @account_file.replace(:account(account))
+  @account = account
+}
+
+// One save needs no lock, since it's always replaced whole.
+pub fn read_save(folder: Path) -> Save { load(folder).0 }
 
 pub fn read_rules(path: Path) -> Rules {
   contents = io.read(path)

@@ -2,14 +2,16 @@
 import cli
 import io
 import ./explain
-import ./folders
-import ./merge
+import ./folders { Pair }
 import ./rules
-import ./saves { Account }
+import ./saves
+import ./standing
+import ./transfer
 
 // Absorbs a guest's game into an existing player's save.
 type Command =
   | preview(guest: cli.File, account: cli.File, Preview)  // explain a merge without making it
+  | merge(guest: cli.File, account: cli.File, Merge)      // absorb the guest into the account
   | show(folder: cli.File)                                // print what a save folder holds
 
 data Preview {
@@ -17,27 +19,29 @@ data Preview {
   json: Bool,       // print the combined save in place of the explanation
 }
 
-Command is cli.Cli
-Preview is cli.Cli { rules as "--rules FILE" }
-
-fn preview(guest_folder: Path, account_folder: Path, options: Preview) -> Text {
-  game = folders.read_rules(options.rules.path())
-  guest = folders.read_guest(guest_folder)
-  account = folders.read_account(account_folder)
-  merged = merge.combine(game, account.progress, guest.progress)
-  if options.json {
-    return saves.encode(:account(Account { ..account, progress: merged.progress }))
-  }
-
-  heading = "Preview of guest {guest.id} joining account {account.id}. Nothing has been changed."
-  explain.page([heading] + explain.itemized(merged.report))
+data Merge {
+  rules: cli.File,  // the game's rules for merging
 }
 
-// Returns what to print.
+Command is cli.Cli
+Preview is cli.Cli { rules as "--rules FILE" }
+Merge is cli.Cli { rules as "--rules FILE" }
+
+// Returns what to print. The folders are unlocked by then, so a slow reader holds nobody up.
 fn run(command: Command) -> Text {
   match command {
-    :preview(guest, account, options) => preview(guest.path(), account.path(), options)
-    :show(folder) => explain.page(explain.save(folders.read_save(folder.path())))
+    :preview(guest, account, options) => {
+      game = folders.read_rules(options.rules.path())
+      pair = Pair.open(guest.path(), account.path())
+      outcome = transfer.preview(game, pair.guest, pair.account)
+      if options.json { saves.encode(:account(outcome.account)) } else { explain.preview(outcome) }
+    }
+    :merge(guest, account, options) => {
+      game = folders.read_rules(options.rules.path())
+      var pair = Pair.open(guest.path(), account.path())
+      explain.merged(transfer.join(game, edit pair))
+    }
+    :show(folder) => explain.save(folders.read_save(folder.path()))
   }
 }
 
@@ -45,8 +49,9 @@ fn main() -> u8 {
   command = cli.read<Command>("savemerge") catch e { return cli.report(e) }
   output = run(command) catch e {
     exit_code: u8 = match e {
-      rules.Conflict(_) => 1
+      rules.Conflict(_) | standing.Refusal(_) | folders.InUse(_) => 1
       folders.BadFile(_) | io.Error(_) => 2
+      folders.WriteFailed(_) => 3
     }
 
     return io.report(exit_code, "savemerge: {e}")

@@ -1,5 +1,5 @@
 // These tests run the real main on a simulated machine.
-import server/scenarios { CommandResult, read_file_bytes, run_command, write_file }
+import server/scenarios { CommandResult, read_file, read_file_bytes, run_command, write_file }
 import ./progress { Balance }
 
 const guest_save: [u8] = embed "../example/guest/save.json"
@@ -8,6 +8,7 @@ const rules_file: [u8] = embed "../example/rules.json"
 const explanation: Str = embed "../example/explanation.txt"
 
 const preview_command = "preview guest account --rules rules.json"
+const merge_command = "merge guest account --rules rules.json"
 
 fn with_example(scene: fn()) {
   files: [(Str, [u8])] = [
@@ -35,7 +36,7 @@ test "show prints what a save holds" with scenarios {
 test "a name can't forge a line or steer the terminal" with scenarios {
   with_example(() => {
     write_file("guest/save.json", `{"kind":"guest","id":"a\n\u001b[2J","progress":{}}`)
-    expect run_command("show guest").stdout.lines()[0] == "Guest a\u{fffd}\u{fffd}[2J"
+    expect run_command("show guest").stdout.lines()[0] == "Guest a\u{fffd}\u{fffd}[2J, free to play"
   })
 }
 
@@ -83,7 +84,12 @@ test "the folders have to be a guest's and then an account's" with scenarios {
     expect run_command("preview account guest --rules rules.json")
       == CommandResult { exit_code: 2, stderr: swapped }
 
-    same = "savemerge: \"guest\": this is a guest's save, not an account's\n"
+    write_file("second/save.json", guest_save)
+    two_guests = "savemerge: \"second\": this is a guest's save, not an account's\n"
+    expect run_command("preview guest second --rules rules.json")
+      == CommandResult { exit_code: 2, stderr: two_guests }
+
+    same = "savemerge: \"guest\": a save can't be merged into itself\n"
     expect run_command("preview guest guest --rules rules.json")
       == CommandResult { exit_code: 2, stderr: same }
   })
@@ -93,9 +99,63 @@ test "rules that are incomplete or misspelled are refused" with scenarios {
   with_example(() => {
     write_file("rules.json", `{}`)
     incomplete = "savemerge: the rules for purchases don't cover no_ads\n"
-    expect run_command(preview_command) == CommandResult { exit_code: 1, stderr: incomplete }
+    command = each(preview_command, merge_command)
+    expect run_command(command) == CommandResult { exit_code: 1, stderr: incomplete }
 
     write_file("rules.json", `{"levels":{"stars":"best"}}`)
-    expect run_command(preview_command).exit_code == 2
+    expect run_command(command).exit_code == 2
+    expect_saves_untouched()
+  })
+}
+
+test "a merge writes the save that was previewed, and keeps its explanation" with scenarios {
+  with_example(() => {
+    previewed = run_command("{preview_command} --json").stdout
+    heading = "Guest vieras-7 has joined account aino.\n"
+    expect run_command(merge_command) == CommandResult { stdout: heading + explanation }
+    expect read_file("account/save.json") == previewed
+    expect run_command("show account").stdout.ends_with("vieras-7 joined:\n" + explanation)
+    expect run_command("show guest").stdout
+      .starts_with("Guest vieras-7, absorbed by account aino\n")
+  })
+}
+
+test "merging again adds nothing, even under other rules" with scenarios {
+  with_example(() => {
+    expect run_command(merge_command).exit_code == 0
+    merged = read_file("account/save.json")
+    write_file("rules.json", `{}`)
+
+    heading = "Guest vieras-7 had already joined account aino.\n"
+    command = each(merge_command, preview_command)
+    expect run_command(command) == CommandResult { stdout: heading + explanation }
+    expect read_file("account/save.json") == merged
+  })
+}
+
+test "an absorbed guest is refused to another account, and its copy to the same one"
+    with scenarios {
+  with_example(() => {
+    expect run_command(merge_command).exit_code == 0
+
+    write_file("eero/save.json", `{"kind":"account","id":"eero","progress":{}}`)
+    taken = "savemerge: this guest is reserved for account aino, or absorbed by it\n"
+    expect run_command("merge guest eero --rules rules.json")
+      == CommandResult { exit_code: 1, stderr: taken }
+
+    write_file("copy/save.json", guest_save)
+    copied = "savemerge: the account has already absorbed another copy of this guest\n"
+    expect run_command("merge copy account --rules rules.json")
+      == CommandResult { exit_code: 1, stderr: copied }
+  })
+}
+
+test "an account that's restored from a backup can take its guest again" with scenarios {
+  with_example(() => {
+    expect run_command(merge_command).exit_code == 0
+    merged = read_file("account/save.json")
+    write_file("account/save.json", account_save)
+    expect run_command(merge_command).exit_code == 0
+    expect read_file("account/save.json") == merged
   })
 }
