@@ -4,7 +4,7 @@ import ./balances { Settlement }
 import ./merge { LevelChange, Report }
 import ./progress { Bundle, Progress }
 import ./saves { Guest, Save }
-import ./transfer { Outcome }
+import ./transfer { Outcome, Recovery }
 
 // Names come from the save files, so none may start a line of its own or steer the terminal.
 fn page(lines: [Text]) -> Text {
@@ -149,4 +149,13 @@ pub fn preview(outcome: Outcome) -> Text {
   if not outcome.is_new { return merged(outcome) }
   joining = "guest {outcome.guest_id} joining account {outcome.account.id}"
   page(["Preview of {joining}. Nothing has been changed."] + itemized(outcome.report()))
+}
+
+pub fn recovered(recovery: Recovery) -> Text {
+  match recovery {
+    :nothing_to_do(guest) => page(["Nothing to recover. Guest {guest} is free to play."])
+    :released(guest) =>
+      page(["The merge wasn't made. Guest {guest} is released, and free to play."])
+    :finished(outcome) => merged(outcome)
+  }
 }

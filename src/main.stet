@@ -12,6 +12,7 @@ import ./transfer
 type Command =
   | preview(guest: cli.File, account: cli.File, Preview)  // explain a merge without making it
   | merge(guest: cli.File, account: cli.File, Merge)      // absorb the guest into the account
+  | recover(guest: cli.File, account: cli.File)           // finish or undo an interrupted merge
   | show(folder: cli.File)                                // print what a save folder holds
 
 data Preview {
@@ -40,6 +41,10 @@ fn run(command: Command) -> Text {
       game = folders.read_rules(options.rules.path())
       var pair = Pair.open(guest.path(), account.path())
       explain.merged(transfer.join(game, edit pair))
+    }
+    :recover(guest, account) => {
+      var pair = Pair.open(guest.path(), account.path())
+      explain.recovered(transfer.recover(edit pair))
     }
     :show(folder) => explain.save(folders.read_save(folder.path()))
   }

@@ -1,6 +1,7 @@
 // These tests run the real main on a simulated machine.
 import server/scenarios { CommandResult, read_file, read_file_bytes, run_command, write_file }
 import ./progress { Balance }
+import ./saves { Account, Guest, Reservation }
 
 const guest_save: [u8] = embed "../example/guest/save.json"
 const account_save: [u8] = embed "../example/account/save.json"
@@ -9,6 +10,7 @@ const explanation: Str = embed "../example/explanation.txt"
 
 const preview_command = "preview guest account --rules rules.json"
 const merge_command = "merge guest account --rules rules.json"
+const recover_command = "recover guest account"
 
 fn with_example(scene: fn()) {
   files: [(Str, [u8])] = [
@@ -157,5 +159,71 @@ test "an account that's restored from a backup can take its guest again" with sc
     write_file("account/save.json", account_save)
     expect run_command(merge_command).exit_code == 0
     expect read_file("account/save.json") == merged
+  })
+}
+
+fn guest_in(folder: Str) -> Guest {
+  contents = read_file_bytes("{folder}/save.json") else panic("the save is missing")
+  :guest(guest) = saves.decode(contents) else panic("it isn't a guest's save")
+  guest
+}
+
+fn account_in(folder: Str) -> Account {
+  contents = read_file_bytes("{folder}/save.json") else panic("the save is missing")
+  :account(account) = saves.decode(contents) else panic("it isn't an account's save")
+  account
+}
+
+fn write_reserved_guest() {
+  status: saves.Status = :reserved(Reservation { account: "aino", token: "t1" })
+  write_file("guest/save.json", saves.encode(:guest(Guest { ..guest_in("guest"), status })))
+}
+
+fn write_uncommitted_merge() {
+  write_reserved_guest()
+  expecting = Map<Text, Text>.of_pairs([("vieras-7", "t1")])
+  write_file("account/save.json", saves.encode(:account(Account {
+    ..account_in("account"),
+    expecting,
+  })))
+}
+
+test "recovery leaves saves alone that had no merge" with scenarios {
+  with_example(() => {
+    expect run_command(recover_command)
+      == CommandResult { stdout: "Nothing to recover. Guest vieras-7 is free to play.\n" }
+    expect_saves_untouched()
+  })
+}
+
+test "recovery releases a guest whose merge wasn't committed" with scenarios {
+  with_example(() => {
+    before = (guest_in("guest"), account_in("account"))
+    write_uncommitted_merge()
+    released = "The merge wasn't made. Guest vieras-7 is released, and free to play.\n"
+    expect run_command(recover_command) == CommandResult { stdout: released }
+    expect (guest_in("guest"), account_in("account")) == before
+  })
+}
+
+test "recovery finishes a merge that was committed, and explains it" with scenarios {
+  with_example(() => {
+    expect run_command(merge_command).exit_code == 0
+    after = (guest_in("guest"), account_in("account"))
+    write_reserved_guest()
+    heading = "Guest vieras-7 had already joined account aino.\n"
+    expect run_command(recover_command) == CommandResult { stdout: heading + explanation }
+    expect (guest_in("guest"), account_in("account")) == after
+  })
+}
+
+test "a backup of the account can't release a guest that the account has" with scenarios {
+  with_example(() => {
+    write_file("backup/save.json", account_save)
+    expect run_command(merge_command).exit_code == 0
+    write_reserved_guest()
+    refused = run_command("recover guest backup")
+    expect refused.exit_code == 1 and refused.stderr.contains("doesn't know of the guest")
+    expect guest_in("guest").status is :reserved(_)
   })
 }

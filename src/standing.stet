@@ -2,14 +2,14 @@
 import ./saves { Account, Guest }
 
 pub type Standing =
-  | free       // The guest belongs to nobody.
-  | reserved   // It's reserved for this account, whose save shows that the merge wasn't committed.
-  | committed  // The account has the guest's progress.
+  | free         // The guest belongs to nobody.
+  | uncommitted  // The account's save shows that a merge was begun, and wasn't committed.
+  | committed    // The account has the guest's progress.
   // The guest is this account's, but the account's save knows nothing of it. That's an older copy,
   // such as a backup, and a newer one may have the guest's progress.
   | unrecorded
 
-pub type Refusal = taken(account: Text) | copy_of_absorbed | played_since
+pub type Refusal = taken(account: Text) | copy_of_absorbed | played_since | older_account
 
 pub Refusal is Shown {
   fn text(self) -> LogLine {
@@ -18,6 +18,7 @@ pub Refusal is Shown {
       :copy_of_absorbed => "the account has already absorbed another copy of this guest"
       :played_since =>
         "the guest has changed since the account absorbed it; both are left as they are"
+      :older_account => "this copy of the account doesn't know of the guest, so it can't release it; use the current copy, or merge into this one"
     }
   }
 }
@@ -26,7 +27,7 @@ pub fn of(guest: Guest, account: Account) -> Standing {
   absorption = account.absorbed.get(guest.id)
   holder = guest.holder() else {
     if absorption is not none { fail Refusal.copy_of_absorbed }
-    return :free
+    return if account.expecting.has(guest.id) { :uncommitted } else { :free }
   }
 
   if holder != account.id { fail Refusal.taken(holder) }
@@ -38,7 +39,7 @@ pub fn of(guest: Guest, account: Account) -> Standing {
 
   if guest.status is :reserved(reservation)
       and account.expecting.get(guest.id) == reservation.token {
-    :reserved
+    :uncommitted
   } else {
     :unrecorded
   }

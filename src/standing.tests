@@ -24,8 +24,8 @@ fn committed() -> Account {
 
 test "each state that a merge passes through" {
   expect of(guest(:free), plain()) == :free
-  expect of(guest(:free), expecting("t1")) == :free
-  expect of(guest(reserved), expecting("t1")) == :reserved
+  expect of(guest(:free), expecting("t1")) == :uncommitted
+  expect of(guest(reserved), expecting("t1")) == :uncommitted
   expect of(guest(reserved), committed()) == :committed
   expect of(guest(absorbed), committed()) == :committed
 }

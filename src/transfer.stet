@@ -5,12 +5,17 @@
 //   2. The guest is reserved for the account, under that token.
 //   3. The account takes the combined progress, and records the guest. This is the commit.
 //   4. The guest is marked as absorbed.
+//
+// Recovery finishes a merge that got as far as step 3, and otherwise undoes steps 2 and 1.
+//
+// A killed run may have renamed a save and not synced it, so a power cut could still undo what it
+// shows. A step that an earlier run made is therefore written again before it's built on.
 import uuid
 import ./folders { Pair }
 import ./merge { Report }
 import ./rules { Rules }
 import ./saves { Absorption, Account, Guest, Owner, Reservation }
-import ./standing
+import ./standing { Refusal }
 
 // Returns the account's save as the commit writes it.
 fn absorbing(rules: Rules, guest: Guest, account: Account) -> Account {
@@ -32,7 +37,15 @@ fn reserve(edit pair: Pair) {
   })
 }
 
-fn mark_absorbed(edit pair: Pair) {
+fn release(edit pair: Pair) {
+  pair.save_guest(Guest { ..pair.guest, status: :free })
+  var account = pair.account
+  account.expecting.retain((id, _) => id != pair.guest.id)
+  pair.save_account(account)
+}
+
+fn commit(edit pair: Pair, combined: Account) {
+  pair.save_account(combined)
   pair.save_guest(Guest { ..pair.guest, status: :absorbed(Owner { account: pair.account.id }) })
 }
 
@@ -52,11 +65,35 @@ pub fn preview(rules: Rules, guest: Guest, account: Account) -> Outcome {
 
 pub fn join(rules: Rules, edit pair: Pair) -> Outcome {
   outcome = preview(rules, pair.guest, pair.account)  // Any refusal comes before the first write.
+  match standing.of(pair.guest, pair.account) {
+    :free => reserve(edit pair)
+    // With a new token, a copy of the account from the earlier attempt can't release the guest.
+    :uncommitted => {
+      release(edit pair)
+      reserve(edit pair)
+    }
+    :unrecorded => pair.save_guest(pair.guest)
+    :committed => {}
+  }
 
-  // A killed run may have renamed a save and not synced it, so a power cut could still undo what it
-  // shows. A step that an earlier run made is therefore written again before it's built on.
-  if pair.guest.status is :free { reserve(edit pair) } else { pair.save_guest(pair.guest) }
-  pair.save_account(outcome.account)
-  mark_absorbed(edit pair)
+  commit(edit pair, outcome.account)
   outcome
+}
+
+pub type Recovery = nothing_to_do(guest_id: Text) | released(guest_id: Text) | finished(Outcome)
+
+// Needs no rules, since a merge that's finished here has been worked out and committed already.
+pub fn recover(edit pair: Pair) -> Recovery {
+  match standing.of(pair.guest, pair.account) {
+    :free => :nothing_to_do(pair.guest.id)
+    :uncommitted => {
+      release(edit pair)
+      :released(pair.guest.id)
+    }
+    :committed => {
+      commit(edit pair, pair.account)
+      :finished(Outcome { guest_id: pair.guest.id, account: pair.account, is_new: false })
+    }
+    :unrecorded => fail Refusal.older_account
+  }
 }
