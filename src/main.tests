@@ -1,5 +1,9 @@
 // These tests run the real main on a simulated machine.
-import server/scenarios { CommandResult, read_file, read_file_bytes, run_command, write_file }
+import tasks
+import server/scenarios {
+  CommandResult, check_all_or_nothing, check_concurrent, power_loss, read_file, read_file_bytes,
+  run_command, set_disk_fault, write_file,
+}
 import ./progress { Balance }
 import ./saves { Account, Guest, Reservation }
 
@@ -10,12 +14,14 @@ const explanation: Str = embed "../example/explanation.txt"
 
 const preview_command = "preview guest account --rules rules.json"
 const merge_command = "merge guest account --rules rules.json"
+const rival_command = "merge guest eero --rules rules.json"
 const recover_command = "recover guest account"
 
 fn with_example(scene: fn()) {
   files: [(Str, [u8])] = [
     ("guest/save.json", guest_save),
     ("account/save.json", account_save),
+    ("eero/save.json", `{"kind":"account","id":"eero","progress":{}}`),
     ("rules.json", rules_file),
   ]
   scenarios.run(main, autostart: false, files: files, scene)
@@ -140,10 +146,8 @@ test "an absorbed guest is refused to another account, and its copy to the same 
   with_example(() => {
     expect run_command(merge_command).exit_code == 0
 
-    write_file("eero/save.json", `{"kind":"account","id":"eero","progress":{}}`)
     taken = "savemerge: this guest is reserved for account aino, or absorbed by it\n"
-    expect run_command("merge guest eero --rules rules.json")
-      == CommandResult { exit_code: 1, stderr: taken }
+    expect run_command(rival_command) == CommandResult { exit_code: 1, stderr: taken }
 
     write_file("copy/save.json", guest_save)
     copied = "savemerge: the account has already absorbed another copy of this guest\n"
@@ -225,5 +229,124 @@ test "a backup of the account can't release a guest that the account has" with s
     refused = run_command("recover guest backup")
     expect refused.exit_code == 1 and refused.stderr.contains("doesn't know of the guest")
     expect guest_in("guest").status is :reserved(_)
+  })
+}
+
+// The accounts that have the guest's gem pouch. This goes by what they own, and not by their
+// records.
+fn owners() -> List<Text> {
+  folders: List<Text> = ["account", "eero"]
+  folders.filter(folder => account_in(folder).progress.purchases.has("GPA.2002"))
+}
+
+// What has to hold at any moment, even before recovery.
+fn expect_guest_in_one_place() {
+  expect owners().size <= 1
+  match guest_in("guest").status {
+    :free => expect owners().is_empty()
+    :reserved(_) => {}
+    :absorbed(_) => expect owners().size == 1
+  }
+}
+
+test "whatever fails, recovery leaves the saves as they were or wholly merged" with scenarios {
+  with_example(() => {
+    before = (guest_in("guest"), account_in("account"))
+    merged = run_command("{preview_command} --json").stdout
+    if each(false, true) { write_uncommitted_merge() }
+
+    exit_code = simulate(() => run_command(merge_command)).exit_code
+    expect_guest_in_one_place()
+    expect run_command(recover_command).exit_code == 0
+    guest = guest_in("guest")
+    power_loss()
+
+    expect guest_in("guest") == guest
+    if guest.status is :absorbed(_) {
+      expect read_file("account/save.json") == merged and guest.progress == before.0.progress
+    } else {
+      expect exit_code != 0 and guest == before.0
+      expect account_in("account").progress == before.1.progress
+    }
+  })
+}
+
+test "whatever fails, a second account never gets the guest too" with scenarios {
+  with_example(() => {
+    simulate(() => {
+      for command in [merge_command, rival_command, recover_command, rival_command] {
+        _ = run_command(command)
+        expect_guest_in_one_place()
+      }
+    })
+
+    power_loss()
+    expect_guest_in_one_place()
+    _ = run_command(merge_command)
+    _ = run_command(rival_command)
+    expect owners().size == 1 and guest_in("guest").status is :absorbed(_)
+  })
+}
+
+test "a recovery that fails can be run again" with scenarios {
+  with_example(() => {
+    was_committed = each(false, true)
+    if was_committed {
+      expect run_command(merge_command).exit_code == 0
+      write_reserved_guest()
+    } else {
+      write_uncommitted_merge()
+    }
+
+    _ = simulate(() => run_command(recover_command))
+    expect_guest_in_one_place()
+    expect run_command(recover_command).exit_code == 0
+    power_loss()
+    expect owners().size == if was_committed { 1 } else { 0 }
+    expect guest_in("guest").status is :absorbed(_) or not was_committed
+    expect guest_in("guest").status is :free or was_committed
+  })
+}
+
+test "the account is all old or all new, even if the second try fails too" with scenarios {
+  with_example(() => check_all_or_nothing(merge_command, reads: ["show account"]))
+}
+
+test "a full disk stops a merge, and says what to do" with scenarios {
+  with_example(() => {
+    set_disk_fault(:full)
+    stopped = run_command(merge_command)
+    expect stopped.exit_code == 3 and stopped.stderr.contains("run `savemerge recover`")
+    expect_saves_untouched()
+  })
+}
+
+table Concurrent | arguments: Str {
+  merge          | merge_command
+  rival          | rival_command
+  other_guest    | "merge second account --rules rules.json"
+  recover        | recover_command
+  preview        | preview_command
+}
+
+test "two commands at once act as if one ran after the other" with scenarios {
+  with_example(() => {
+    write_file("second/save.json", saves.encode(:guest(Guest {
+      ..guest_in("guest"),
+      id: "second",
+    })))
+
+    check_concurrent(merge_command, each(Concurrent.all).arguments, busy: ["is in use"])
+  })
+}
+
+test "of two accounts that race for a guest and a recovery, one account wins" with scenarios {
+  with_example(() => {
+    commands = [merge_command, recover_command, rival_command]
+    _ = simulate(() => tasks.map_index(3, index => run_command(commands[index])))
+    expect_guest_in_one_place()
+    _ = run_command(merge_command)
+    _ = run_command(rival_command)
+    expect owners().size == 1
   })
 }
