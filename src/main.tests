@@ -1,8 +1,8 @@
 // These tests run the real main on a simulated machine.
 import tasks
 import server/scenarios {
-  CommandResult, check_all_or_nothing, check_concurrent, power_loss, read_file, read_file_bytes,
-  run_command, set_disk_fault, write_file,
+  CommandResult, check_all_or_nothing, check_concurrent, main_host, power_loss, read_file,
+  read_file_bytes, run_command, set_disk_fault, write_file,
 }
 import ./progress { Balance }
 import ./saves { Account, Guest, Reservation }
@@ -285,6 +285,18 @@ test "whatever fails, a second account never gets the guest too" with scenarios 
     _ = run_command(merge_command)
     _ = run_command(rival_command)
     expect owners().size == 1 and guest_in("guest").status is :absorbed(_)
+  })
+}
+
+test "a merge doesn't build on a reservation that a killed run never synced" with scenarios {
+  with_example(() => {
+    write_uncommitted_merge()
+    write_file("guest/staged", read_file_bytes("guest/save.json") else panic("it's missing"))
+    write_file("guest/save.json", guest_save)
+    main_host().run_function(() => io.rename("guest/staged", "guest/save.json", durable: false))
+
+    _ = simulate(() => run_command(merge_command))
+    expect_guest_in_one_place()
   })
 }
 
