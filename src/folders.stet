@@ -3,6 +3,7 @@ import file_changes { Snapshot }
 import io
 import system
 import ./rules { Rules }
+import ./safety
 import ./saves { Account, Guest, Save }
 
 // Long enough for another merge to end. A game that's running holds its lock for longer.
@@ -86,11 +87,15 @@ pub fn Pair.open(guest_folder: Path, account_folder: Path) -> Pair {
 }
 
 pub fn Pair.save_guest(edit self, take guest: Guest) {
+  proved require safety.may_save_guest(@guest, guest, @account)
+
   @guest_file.replace(:guest(guest))
   @guest = guest
 }
 
 pub fn Pair.save_account(edit self, take account: Account) {
+  proved require safety.may_save_account(@account, account, @guest)
+
   @account_file.replace(:account(account))
   @account = account
 }

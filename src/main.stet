@@ -8,6 +8,11 @@ import ./saves
 import ./standing
 import ./transfer
 
+// Every write goes through the two methods that require it to be safe (src/safety.stet). None
+// follows a write that failed, after which the disk may not hold what the Pair does.
+claim never uses files except [files.read, folders.lock, Pair.save_guest, Pair.save_account]
+claim before folders.SaveFile.replace(_, _) { folders.SaveFile.replace never failed }
+
 // Absorbs a guest's game into an existing player's save.
 type Command =
   | preview(guest: cli.File, account: cli.File, Preview)  // explain a merge without making it
@@ -30,6 +35,8 @@ Merge is cli.Cli { rules as "--rules FILE" }
 
 // Returns what to print. The folders are unlocked by then, so a slow reader holds nobody up.
 fn run(command: Command) -> Text {
+  claim if command is :preview(_, _, _) | :show(_) { folders.SaveFile.replace never called }
+
   match command {
     :preview(guest, account, options) => {
       game = folders.read_rules(options.rules.path())

@@ -14,8 +14,15 @@ import uuid
 import ./folders { Pair }
 import ./merge { Report }
 import ./rules { Rules }
+import ./safety { belongs_to, has_absorbed, may_save_account }
 import ./saves { Absorption, Account, Guest, Owner, Reservation }
 import ./standing { Refusal }
+
+spec fn is_complete(pair: Pair) -> Bool {
+  pair.guest.status is :absorbed(owner)
+    and owner.account == pair.account.id
+    and has_absorbed(pair.account, pair.guest)
+}
 
 // Returns the account's save as the commit writes it.
 fn absorbing(rules: Rules, guest: Guest, account: Account) -> Account {
@@ -27,6 +34,8 @@ fn absorbing(rules: Rules, guest: Guest, account: Account) -> Account {
 }
 
 fn reserve(edit pair: Pair) {
+  proved require pair.guest.status is :free
+
   token = "{uuid.v4(Random.bytes(16))}"
   var account = pair.account
   account.expecting[pair.guest.id] = token
@@ -38,6 +47,9 @@ fn reserve(edit pair: Pair) {
 }
 
 fn release(edit pair: Pair) {
+  proved require pair.guest.status is :free or belongs_to(pair.guest, pair.account.id)
+  proved require pair.guest.status is not :absorbed(_), not has_absorbed(pair.account, pair.guest)
+
   pair.save_guest(Guest { ..pair.guest, status: :free })
   var account = pair.account
   account.expecting.retain((id, _) => id != pair.guest.id)
@@ -45,6 +57,9 @@ fn release(edit pair: Pair) {
 }
 
 fn commit(edit pair: Pair, combined: Account) {
+  proved require belongs_to(pair.guest, pair.account.id), has_absorbed(combined, pair.guest)
+  proved require may_save_account(pair.account, combined, pair.guest)
+
   pair.save_account(combined)
   pair.save_guest(Guest { ..pair.guest, status: :absorbed(Owner { account: pair.account.id }) })
 }
@@ -64,6 +79,11 @@ pub fn preview(rules: Rules, guest: Guest, account: Account) -> Outcome {
 }
 
 pub fn join(rules: Rules, edit pair: Pair) -> Outcome {
+  // What's reported is what was saved.
+  claim if succeeds {
+    identical(result.account, pair.account) and is_complete(pair)
+  }
+
   outcome = preview(rules, pair.guest, pair.account)  // Any refusal comes before the first write.
   match standing.of(pair.guest, pair.account) {
     :free => reserve(edit pair)
@@ -84,6 +104,17 @@ pub type Recovery = nothing_to_do(guest_id: Text) | released(guest_id: Text) | f
 
 // Needs no rules, since a merge that's finished here has been worked out and committed already.
 pub fn recover(edit pair: Pair) -> Recovery {
+  // No reservation is left, and recovery never changes what an account has.
+  claim if succeeds {
+    if has_absorbed(old pair.account, old pair.guest) {
+      is_complete(pair)
+    } else {
+      pair.guest.status is :free
+    }
+  }
+
+  claim identical(pair.account.progress, old pair.account.progress)
+
   match standing.of(pair.guest, pair.account) {
     :free => :nothing_to_do(pair.guest.id)
     :uncommitted => {
