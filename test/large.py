@@ -1,0 +1,51 @@
+#!/usr/bin/env python3
+"""Runs each command of the built program on saves far larger than a game's, and checks the sums."""
+import json
+import os
+import subprocess
+
+COUNT = 100_000  # Of levels, purchases and rewards in each save. Half of them are in both.
+CURRENCIES = 1_000
+
+
+def write(path, value):
+    os.makedirs(os.path.dirname(path), exist_ok=True)
+    with open(path, "w") as file:
+        json.dump(value, file)
+
+
+def write_save(kind, first):
+    numbers = range(first, first + COUNT)
+    write(f"{kind}/save.json", {"kind": kind, "id": kind, "progress": {
+        "levels": {f"level {n}": {"completed": True, "stats": {"attempts": 1}} for n in numbers},
+        "purchases": {f"receipt {n}": "pouch" for n in numbers},
+        "balances": {f"coin {n}": {"earned": 100, "paid": 7} for n in range(CURRENCIES)},
+        "rewards": [f"reward {n}" for n in numbers],
+    }})
+
+
+def run(*arguments):
+    return subprocess.run([os.environ["PROGRAM"], *arguments], check=True, stdout=subprocess.PIPE).stdout
+
+
+write_save("account", 0)
+write_save("guest", COUNT // 2)
+write("./rules.json", {
+    "levels": {"attempts": "sum"},
+    "currencies": {f"coin {n}": "sum" for n in range(CURRENCIES)},
+    "rewards": {f"reward {n}": {f"coin {n % CURRENCIES}": 3} for n in range(COUNT)},
+})
+
+previewed = run("preview", "guest", "account", "--rules", "rules.json", "--json")
+explanation = run("merge", "guest", "account", "--rules", "rules.json").split(b"\n", 1)[1]
+assert run("recover", "guest", "account").endswith(explanation)
+assert run("show", "account").endswith(explanation)
+with open("account/save.json", "rb") as file:
+    assert file.read() == previewed
+
+progress = json.loads(previewed)["progress"]
+for part in ["levels", "purchases", "rewards"]:
+    assert len(progress[part]) == COUNT * 3 // 2
+assert sum(level["stats"]["attempts"] for level in progress["levels"].values()) == 2 * COUNT
+duplicated = 3 * (COUNT // 2 // CURRENCIES)
+assert list(progress["balances"].values()) == [{"earned": 200 - duplicated, "paid": 14}] * CURRENCIES
