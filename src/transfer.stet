@@ -10,10 +10,11 @@
 //
 // A killed run may have renamed a save and not synced it, so a power cut could still undo what it
 // shows. A step that an earlier run made is therefore written again before it's built on.
+import json
 import uuid
 import ./folders { Pair }
 import ./merge { Report }
-import ./rules { Rules }
+import ./rules { Conflict, Rules }
 import ./safety { belongs_to, has_absorbed, may_save_account }
 import ./saves { Absorption, Account, Guest, Owner, Reservation }
 import ./standing { Refusal }
@@ -25,11 +26,19 @@ spec fn is_complete(pair: Pair) -> Bool {
 }
 
 // Returns the account's save as the commit writes it.
-fn absorbing(rules: Rules, guest: Guest, account: Account) -> Account {
+fn absorbing(
+  rules: Rules,
+  guest: Guest,
+  account: Account,
+  max_bytes: Int = json.max_size,
+) -> Account {
   merged = merge.combine(rules, account.progress, guest.progress)
   var combined = Account { ..account, progress: merged.progress }
   combined.expecting.retain((id, _) => id != guest.id)
   combined.absorbed[guest.id] = Absorption { guest_progress: guest.progress, report: merged.report }
+
+  // A save that's too long to read back would be as good as lost.
+  if saves.encode(:account(combined)).size > max_bytes { fail Conflict.too_large("account") }
   combined
 }
 
