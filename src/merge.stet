@@ -36,6 +36,53 @@ pub spec fn loses_nothing(combined: Progress, account: Progress, guest: Progress
     }
 }
 
+// A reward that either save has collected can't be collected again. It's a duplicate, worth what
+// the rules say, if both have.
+pub spec fn finds_duplicates(
+  rules: Rules,
+  combined: Progress,
+  report: Report,
+  account: Progress,
+  guest: Progress,
+) -> Bool {
+  every reward: Text {
+    combined.rewards.has(reward) == (account.rewards.has(reward) or guest.rewards.has(reward))
+      and if account.rewards.has(reward) and guest.rewards.has(reward) {
+        report.duplicate_rewards.has(reward)
+          and report.duplicate_rewards.get(reward) == rules.rewards.get(reward)
+      } else {
+        not report.duplicate_rewards.has(reward)
+      }
+  }
+}
+
+// The report has each balance as it was in both saves and as it is now, with duplicates counted
+// once, and none is below zero.
+pub spec fn settles_balances(
+  rules: Rules,
+  combined: Progress,
+  report: Report,
+  account: Progress,
+  guest: Progress,
+) -> Bool {
+  every name: Text {
+    if report.balances.get(name) is some(line) {
+      rules.currencies.get(name) == line.rule
+        and line.account == held(account.balances, name)
+        and line.guest == held(guest.balances, name)
+        and line.combined == held(combined.balances, name)
+        and counts_once(line, worth(report.duplicate_rewards, name))
+        and line.combined.paid == line.account.paid + line.guest.paid + worth(report.refunds, name)
+        and line.combined.earned >= 0
+        and line.combined.paid >= 0
+    } else {
+      not account.balances.has(name)
+        and not guest.balances.has(name)
+        and not combined.balances.has(name)
+    }
+  }
+}
+
 fn combined_balances(settlements: Map<Text, Settlement>) -> Map<Text, Balance> {
   claim every name: Text { result.get(name) == settlements.get(name)?.combined }
 
@@ -46,38 +93,12 @@ fn combined_balances(settlements: Map<Text, Settlement>) -> Map<Text, Balance> {
 
 pub fn combine(rules: Rules, account: Progress, guest: Progress) -> Merged {
   claim if succeeds { loses_nothing(result.progress, account, guest) }
-
-  // A reward that either save has collected can't be collected again. It's a duplicate, worth what
-  // the rules say, if both have.
   claim if succeeds {
-    every reward: Text {
-      result.progress.rewards.has(reward)
-          == (account.rewards.has(reward) or guest.rewards.has(reward))
-        and if account.rewards.has(reward) and guest.rewards.has(reward) {
-          result.report.duplicate_rewards.has(reward)
-            and result.report.duplicate_rewards.get(reward) == rules.rewards.get(reward)
-        } else {
-          not result.report.duplicate_rewards.has(reward)
-        }
-    }
+    finds_duplicates(rules, result.progress, result.report, account, guest)
   }
 
-  // The report has each balance as it was in both saves and as it is now, with duplicates counted
-  // once.
   claim if succeeds {
-    every name: Text {
-      if result.report.balances.get(name) is some(line) {
-        rules.currencies.get(name) == line.rule
-          and line.account == held(account.balances, name)
-          and line.guest == held(guest.balances, name)
-          and line.combined == held(result.progress.balances, name)
-          and counts_once(line, worth(result.report.duplicate_rewards, name))
-      } else {
-        not account.balances.has(name)
-          and not guest.balances.has(name)
-          and not result.progress.balances.has(name)
-      }
-    }
+    settles_balances(rules, result.progress, result.report, account, guest)
   }
 
   refunds = purchases.refunds(rules, account.purchases, guest.purchases)

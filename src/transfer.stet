@@ -13,7 +13,7 @@
 import json
 import uuid
 import ./folders { Pair }
-import ./merge { Report }
+import ./merge { Report, finds_duplicates, loses_nothing, settles_balances }
 import ./rules { Conflict, Rules }
 import ./safety { belongs_to, has_absorbed, may_save_account }
 import ./saves { Absorption, Account, Guest, Owner, Reservation }
@@ -23,6 +23,13 @@ spec fn is_complete(pair: Pair) -> Bool {
   pair.guest.status is :absorbed(owner)
     and owner.account == pair.account.id
     and has_absorbed(pair.account, pair.guest)
+}
+
+spec fn is_fair(rules: Rules, now: Account, was: Account, guest: Guest) -> Bool {
+  now.absorbed.get(guest.id) is some(absorption)
+    and loses_nothing(now.progress, was.progress, guest.progress)
+    and finds_duplicates(rules, now.progress, absorption.report, was.progress, guest.progress)
+    and settles_balances(rules, now.progress, absorption.report, was.progress, guest.progress)
 }
 
 // Returns the account's save as the commit writes it.
@@ -91,6 +98,10 @@ pub fn join(rules: Rules, edit pair: Pair) -> Outcome {
   // What's reported is what was saved.
   claim if succeeds {
     identical(result.account, pair.account) and is_complete(pair)
+  }
+
+  claim if succeeds and not has_absorbed(old pair.account, old pair.guest) {
+    is_fair(rules, pair.account, old pair.account, old pair.guest)
   }
 
   outcome = preview(rules, pair.guest, pair.account)  // Any refusal comes before the first write.
