@@ -25,3 +25,21 @@ SPEC.md is a brief, so these were decided here. The owner may want otherwise.
 7. The preview changes nothing, and the explanation that I get is what really happened.
 
 ## Other rules
+- A rule that's needed and missing refuses the merge. Every currency or item needs one. A statistic,
+  a product or a reward needs one only if both saves have it.
+- A duplicate reward is worth what the rules say today, whatever it gave when it was collected.
+- Nothing is taken back from a currency whose rule is `highest`, since only one save's balance is kept.
+- A refund counts as paid for. There's one for each product in a merge, and none if the saves share a
+  receipt for that product. Both receipts are kept.
+- A receipt that's for a different product in each save refuses the merge.
+- An absorbed guest's folder keeps its progress. Nothing is deleted.
+- A guest whose progress has changed since it was absorbed is refused, and both saves are left as
+  they are for a person to sort out.
+- A copy of the account from before the merge, such as a backup, can't release the guest, since the
+  current copy may have it. It can absorb the guest, because it's the same account. A copy that was
+  taken between the first write and the commit can't be told from the real one, so give `recover` the
+  current folder.
+- `merge` picks up after an interrupted merge into the same account, with no need for `recover`.
+- A command waits five seconds for a folder's lock, and then gives up.
+- A kill may leave a hidden temporary file in a folder. The next write there removes it.
+- An amount has to fit in 63 bits, and a save in 1 GiB. A merge that would exceed either is refused.
