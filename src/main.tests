@@ -5,7 +5,7 @@ import server/scenarios {
   read_file_bytes, run_command, set_disk_fault, write_file,
 }
 import ./progress { Balance }
-import ./saves { Account, Guest, Reservation }
+import ./saves { Account, Guest, Owner, Reservation }
 
 const guest_save: [u8] = embed "../example/guest/save.json"
 const account_save: [u8] = embed "../example/account/save.json"
@@ -360,5 +360,107 @@ test "of two accounts that race for a guest and a recovery, one account wins" wi
     _ = run_command(merge_command)
     _ = run_command(rival_command)
     expect owners().size == 1
+  })
+}
+
+// A guest with its own id, level and receipt, so that an account shows which guests it has.
+fn write_second_guest() {
+  write_file(
+    "second/save.json",
+    `
+      {"kind": "guest", "id": "vieras-8", "progress": {
+        "levels": {"suo-1": {"completed": true}},
+        "purchases": {"GPA.3001": "gem_pouch"},
+        "balances": {"gems": {"paid": 80}},
+        "rewards": ["welcome"]
+      }}
+      `,
+  )
+}
+
+// The last write that a merge made before it was killed.
+type LastWrite = nothing | expected | reserved | committed
+
+fn write_killed_merge(folder: Str, last_write: LastWrite) {
+  var guest = guest_in(folder)
+  token = "token of {guest.id}"
+  match last_write {
+    :nothing => return
+    :expected | :reserved => {
+      var account = account_in("account")
+      account.expecting[guest.id] = token
+      write_file("account/save.json", saves.encode(:account(account)))
+    }
+    :committed => expect run_command("merge {folder} account --rules rules.json").exit_code == 0
+  }
+
+  if last_write is :expected { return }
+  guest.status = :reserved(Reservation { account: "aino", token })
+  write_file("{folder}/save.json", saves.encode(:guest(guest)))
+}
+
+// Recovers the guest, which was `before` until its merge. Returns whether the account has it.
+fn recover_and_check(folder: Str, before: Guest) -> Bool {
+  expect run_command("recover {folder} account").exit_code == 0
+  account = account_in("account")
+  is_in = account.absorbed.has(before.id)
+  status: saves.Status = if is_in { :absorbed(Owner { account: "aino" }) } else { :free }
+  expect guest_in(folder) == Guest { ..before, status }
+  expect not account.expecting.has(before.id)
+  for receipt, _ in before.progress.purchases {
+    expect account.progress.purchases.has(receipt) == is_in
+  }
+
+  is_in
+}
+
+test "one guest's merge or recovery leaves another's killed merge recoverable" with scenarios {
+  with_example(() => {
+    write_second_guest()
+    (first, second) = (guest_in("guest"), guest_in("second"))
+    (first_write, second_write) = (each(LastWrite.all), each(LastWrite.all))
+    write_killed_merge("guest", first_write)
+    record = account_in("account").absorbed.get(first.id)
+    write_killed_merge("second", second_write)
+
+    merges_again = each(false, true)
+    if merges_again {
+      expect run_command("merge second account --rules rules.json").exit_code == 0
+    }
+
+    expect recover_and_check("second", second) == (merges_again or second_write is :committed)
+    expect recover_and_check("guest", first) == (first_write is :committed)
+    expect account_in("account").absorbed.get(first.id) == record
+  })
+}
+
+test "whatever fails, two guests that join one account at once are each in or out" with scenarios {
+  with_example(() => {
+    write_second_guest()
+    (first, second) = (guest_in("guest"), guest_in("second"))
+    commands = [merge_command, "merge second account --rules rules.json"]
+    runs = simulate(() => tasks.map_index(2, index => run_command(commands[index])))
+
+    has_first = recover_and_check("guest", first)
+    has_second = recover_and_check("second", second)
+    expect has_first or runs[0].exit_code != 0
+    expect has_second or runs[1].exit_code != 0
+
+    // The first guest brings 80 gems and a refund of 100, and the second brings 80.
+    brought = (if has_first { 180 } else { 0 }) + if has_second { 80 } else { 0 }
+    expect account_in("account").progress.balances["gems"].paid == 20 + brought
+  })
+}
+
+test "a later merge keeps an earlier guest's explanation" with scenarios {
+  with_example(() => {
+    write_second_guest()
+    expect run_command(merge_command).exit_code == 0
+    expect run_command("merge second account --rules rules.json").exit_code == 0
+
+    heading = "Guest vieras-7 had already joined account aino.\n"
+    expect run_command(recover_command) == CommandResult { stdout: heading + explanation }
+    history = "When guest vieras-7 joined:\n{explanation}\nWhen guest vieras-8 joined:\n"
+    expect run_command("show account").stdout.contains(history)
   })
 }
