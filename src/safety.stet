@@ -1,6 +1,6 @@
 // Says which writes of a save are safe, and proves that no series of them puts a guest in two
-// accounts. src/folders.stet requires this of every write. A kill only cuts such a series short, so
-// the rule holds wherever the program is killed.
+// accounts, or leaves one that can't be recovered. src/folders.stet requires this of every write. A
+// kill only cuts such a series short, so the rules hold wherever the program is killed.
 import ./merge { loses_nothing }
 import ./saves { Account, Guest }
 
@@ -14,14 +14,25 @@ pub spec fn belongs_to(guest: Guest, account_id: Str) -> Bool {
 
 pub spec fn has_absorbed(account: Account, guest: Guest) -> Bool { account.absorbed.has(guest.id) }
 
-// A guest's progress never changes. Only its own account may release it, if that doesn't have its
-// progress, or mark it as absorbed, if it does.
+// The account's record of the guest has all that the guest's own save does.
+pub spec fn has_whole(account: Account, guest: Guest) -> Bool {
+  account.absorbed.get(guest.id) is some(absorption) and absorption.guest_progress == guest.progress
+}
+
+// The guest is reserved under the token that this copy of the account is waiting for.
+pub spec fn expects(account: Account, guest: Guest) -> Bool {
+  guest.status is :reserved(reservation) and account.expecting.get(guest.id) == reservation.token
+}
+
+// A guest's progress never changes. It's only reserved for an account that expects it. Only that
+// account may release it, if it doesn't have its progress, or mark it as absorbed, if it does.
 pub spec fn may_save_guest(was: Guest, now: Guest, account: Account) -> Bool {
   spec is_allowed = match now.status {
-    :free => was.status is not :absorbed(_) and not has_absorbed(account, was)
-    :reserved(_) => was.status is not :absorbed(_) and belongs_to(now, account.id)
+    :free => (was.status is :free or expects(account, was)) and not has_absorbed(account, was)
+    :reserved(_) => belongs_to(now, account.id)
+      and if was.status is :free { expects(account, now) } else { now.status == was.status }
     :absorbed(_) =>
-      belongs_to(now, account.id) and (has_absorbed(account, was) or was.status is :absorbed(_))
+      belongs_to(now, account.id) and (has_whole(account, was) or was.status is :absorbed(_))
   }
 
   now.id == was.id
@@ -35,27 +46,57 @@ pub spec fn may_save_guest(was: Guest, now: Guest, account: Account) -> Bool {
 pub spec fn absorbs(was: Account, now: Account, guest: Guest) -> Bool {
   belongs_to(guest, was.id)
     and not has_absorbed(was, guest)
+    and has_whole(now, guest)
     and loses_nothing(now.progress, was.progress, guest.progress)
-    and every id: Text {
-      now.absorbed.has(id) == (was.absorbed.has(id) or id == guest.id)
-    }
 }
 
 pub spec fn is_unchanged(was: Account, now: Account) -> Bool {
   identical(now.progress, was.progress) and identical(now.absorbed, was.absorbed)
 }
 
+// Every other guest's unfinished merge, record and explanation is just as it was.
+pub spec fn leaves_others_alone(was: Account, now: Account, guest: Guest) -> Bool {
+  every id: Text {
+    if id != guest.id {
+      now.expecting.get(id) == was.expecting.get(id)
+        and identical(now.absorbed.get(id), was.absorbed.get(id))
+    }
+  }
+}
+
+// Short of a commit, the guest's token may only change while the guest is free.
 pub spec fn may_save_account(was: Account, now: Account, guest: Guest) -> Bool {
-  now.id == was.id and (is_unchanged(was, now) or absorbs(was, now, guest))
+  spec keeps_token = now.expecting.get(guest.id) == was.expecting.get(guest.id)
+
+  now.id == was.id
+    and leaves_others_alone(was, now, guest)
+    and (absorbs(was, now, guest)
+      or (is_unchanged(was, now) and (guest.status is :free or keeps_token)))
 }
 
 // An account that has a guest's progress has the guest too, and a guest that's marked as absorbed
-// is really in its account. That's true of a new guest and any account, and each write keeps it so.
+// is really in its account.
 pub spec fn agree(guest: Guest, account: Account) -> Bool {
   (not has_absorbed(account, guest) or belongs_to(guest, account.id))
     and if guest.status is :absorbed(owner) and owner.account == account.id {
       has_absorbed(account, guest)
     }
+}
+
+// If the guest is this account's, then the account either has all of it or is still expecting it,
+// which is what `transfer.recover` needs.
+pub spec fn is_recoverable(guest: Guest, account: Account) -> Bool {
+  if has_absorbed(account, guest) {
+    belongs_to(guest, account.id) and has_whole(account, guest)
+  } else {
+    not belongs_to(guest, account.id) or expects(account, guest)
+  }
+}
+
+pub proof fn a_new_guest_is_safe(guest: Guest, any_account: Account) {
+  require guest.status is :free and not has_absorbed(any_account, guest)
+
+  claim agree(guest, any_account) and is_recoverable(guest, any_account)
 }
 
 // `any_account` is the one in the merge, or one with another id.
@@ -67,18 +108,18 @@ pub proof fn saving_a_guest_is_safe(
 ) {
   require may_save_guest(was, now, account)
   require any_account.id != account.id or identical(any_account, account)
-  require agree(was, any_account)
 
-  claim agree(now, any_account)
+  claim if agree(was, any_account) { agree(now, any_account) }
+  claim if is_recoverable(was, any_account) { is_recoverable(now, any_account) }
 }
 
 // `any_guest` is the one in the merge, or one with another id.
 pub proof fn saving_an_account_is_safe(was: Account, now: Account, guest: Guest, any_guest: Guest) {
   require may_save_account(was, now, guest)
   require any_guest.id != guest.id or identical(any_guest, guest)
-  require agree(any_guest, was)
 
-  claim agree(any_guest, now)
+  claim if agree(any_guest, was) { agree(any_guest, now) }
+  claim if is_recoverable(any_guest, was) { is_recoverable(any_guest, now) }
 }
 
 pub proof fn at_most_one_account(guest: Guest, first: Account, second: Account) {

@@ -12,10 +12,10 @@
 // shows. A step that an earlier run made is therefore written again before it's built on.
 import json
 import uuid
-import ./folders { Pair }
+import ./folders { Pair, WriteFailed }
 import ./merge { Report, finds_duplicates, loses_nothing, settles_balances }
 import ./rules { Conflict, Rules }
-import ./safety { belongs_to, has_absorbed, may_save_account }
+import ./safety { belongs_to, expects, has_absorbed, has_whole, is_recoverable, may_save_account }
 import ./saves { Absorption, Account, Guest, Owner, Reservation }
 import ./standing { Refusal }
 
@@ -23,6 +23,11 @@ spec fn is_complete(pair: Pair) -> Bool {
   pair.guest.status is :absorbed(owner)
     and owner.account == pair.account.id
     and has_absorbed(pair.account, pair.guest)
+}
+
+// The guest is another account's.
+spec fn is_taken(pair: Pair) -> Bool {
+  pair.guest.status is not :free and not belongs_to(pair.guest, pair.account.id)
 }
 
 spec fn is_fair(rules: Rules, now: Account, was: Account, guest: Guest) -> Bool {
@@ -63,8 +68,9 @@ fn reserve(edit pair: Pair) {
 }
 
 fn release(edit pair: Pair) {
-  proved require pair.guest.status is :free or belongs_to(pair.guest, pair.account.id)
-  proved require pair.guest.status is not :absorbed(_), not has_absorbed(pair.account, pair.guest)
+  proved require pair.guest.status is :free
+    or (belongs_to(pair.guest, pair.account.id) and expects(pair.account, pair.guest))
+  proved require not has_absorbed(pair.account, pair.guest)
 
   pair.save_guest(Guest { ..pair.guest, status: :free })
   var account = pair.account
@@ -73,7 +79,7 @@ fn release(edit pair: Pair) {
 }
 
 fn commit(edit pair: Pair, combined: Account) {
-  proved require belongs_to(pair.guest, pair.account.id), has_absorbed(combined, pair.guest)
+  proved require belongs_to(pair.guest, pair.account.id), has_whole(combined, pair.guest)
   proved require may_save_account(pair.account, combined, pair.guest)
 
   pair.save_account(combined)
@@ -134,6 +140,12 @@ pub fn recover(edit pair: Pair) -> Recovery {
   }
 
   claim identical(pair.account.progress, old pair.account.progress)
+
+  // Whatever a kill has left, only a write that fails can stop the recovery of this account's
+  // guest.
+  claim if is_recoverable(old pair.guest, old pair.account) and not is_taken(old pair) {
+    succeeds or fails WriteFailed
+  }
 
   match standing.of(pair.guest, pair.account) {
     :free => :nothing_to_do(pair.guest.id)
