@@ -17,8 +17,13 @@ pub spec fn held(balances: Map<Text, Balance>, name: Str) -> Balance {
   balances.get(name) else Balance {}
 }
 
+pub spec fn gives(bundles: Map<Text, Bundle>, name: Str) -> Bool {
+  any _, bundle in bundles { bundle.has(name) }
+}
+
 pub spec fn worth(bundles: Map<Text, Bundle>, name: Str) -> Int {
   claim result >= 0
+  claim gives(bundles, name) or result == 0
 
   bundles.values().sum(bundle => bundle.get(name) else 0)
 }
@@ -92,6 +97,34 @@ pub fn duplicates(rules: Rules, account: Set<Text>, guest: Set<Text>) -> Map<Tex
   found
 }
 
+fn add_given(edit names: Set<Text>, bundles: Map<Text, Bundle>) {
+  claim every name: Text {
+    names.has(name) == ((old names).has(name) or gives(bundles, name))
+  }
+
+  for _, bundle in bundles {
+    invariant every name in names { (old names).has(name) or gives(bundles, name) }
+    invariant every name in old names { names.has(name) }
+    invariant every key, done in bundles {
+      if not _rest.has(key) {
+        every name, _ in done { names.has(name) }
+      }
+    }
+
+    names.extend(bundle.keys())
+  }
+}
+
+pub spec fn is_involved(
+  account: Map<Text, Balance>,
+  guest: Map<Text, Balance>,
+  duplicates: Map<Text, Bundle>,
+  refunds: Map<Text, Bundle>,
+  name: Str,
+) -> Bool {
+  account.has(name) or guest.has(name) or gives(duplicates, name) or gives(refunds, name)
+}
+
 // Settles each currency or item that either save holds, or that a duplicate or a refund gives.
 pub fn combine(
   rules: Rules,
@@ -102,7 +135,7 @@ pub fn combine(
 ) -> Map<Text, Settlement> {
   claim if succeeds {
     every name: Text {
-      if account.has(name) or guest.has(name) { result.has(name) }
+      result.has(name) == is_involved(account, guest, duplicates, refunds, name)
     }
   }
 
@@ -119,8 +152,8 @@ pub fn combine(
 
   var names = Set.of(account.keys())
   names.extend(guest.keys())
-  for _, bundle in duplicates { names.extend(bundle.keys()) }
-  for _, bundle in refunds { names.extend(bundle.keys()) }
+  add_given(edit names, duplicates)
+  add_given(edit names, refunds)
 
   var lines = Map<Text, Settlement>()
   for name in names {

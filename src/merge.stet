@@ -72,15 +72,36 @@ pub spec fn settles_balances(
         and line.guest == held(guest.balances, name)
         and line.combined == held(combined.balances, name)
         and counts_once(line, worth(report.duplicate_rewards, name))
-        and line.combined.paid == line.account.paid + line.guest.paid + worth(report.refunds, name)
+        and line.refunded == worth(report.refunds, name)
+        and line.combined.paid == line.account.paid + line.guest.paid + line.refunded
         and line.combined.earned >= 0
         and line.combined.paid >= 0
     } else {
       not account.balances.has(name)
         and not guest.balances.has(name)
         and not combined.balances.has(name)
+        and worth(report.duplicate_rewards, name) == 0
+        and worth(report.refunds, name) == 0
     }
   }
+}
+
+// The refunds are the ones that are due, and each paid balance is what both saves had paid for,
+// plus those. So no paid currency is made up, and none that's owed is left out.
+pub spec fn pays_refunds(
+  rules: Rules,
+  combined: Progress,
+  report: Report,
+  account: Progress,
+  guest: Progress,
+) -> Bool {
+  purchases.are_refunds_due(rules, account.purchases, guest.purchases, report.refunds)
+    and every name: Text {
+      held(combined.balances, name).paid
+        == held(account.balances, name).paid
+          + held(guest.balances, name).paid
+          + worth(report.refunds, name)
+    }
 }
 
 fn combined_balances(settlements: Map<Text, Settlement>) -> Map<Text, Balance> {
@@ -99,6 +120,10 @@ pub fn combine(rules: Rules, account: Progress, guest: Progress) -> Merged {
 
   claim if succeeds {
     settles_balances(rules, result.progress, result.report, account, guest)
+  }
+
+  claim if succeeds {
+    pays_refunds(rules, result.progress, result.report, account, guest)
   }
 
   refunds = purchases.refunds(rules, account.purchases, guest.purchases)

@@ -6,6 +6,37 @@ pub spec fn has_all(kept: Map<Text, Text>, bought: Map<Text, Text>) -> Bool {
   every receipt, product in bought { kept.get(receipt) == product }
 }
 
+pub spec fn owns(purchases: Map<Text, Text>, product: Str) -> Bool {
+  any _, bought in purchases { bought == product }
+}
+
+// If the saves share a receipt for the product, the store restored one purchase.
+pub spec fn is_restored(account: Map<Text, Text>, guest: Map<Text, Text>, product: Str) -> Bool {
+  any receipt, bought in guest { bought == product and account.has(receipt) }
+}
+
+pub spec fn is_paid_twice(account: Map<Text, Text>, guest: Map<Text, Text>, product: Str) -> Bool {
+  owns(account, product) and owns(guest, product) and not is_restored(account, guest, product)
+}
+
+// Each permanent product that was paid for twice has the refund in the rules, and nothing else has
+// one.
+pub spec fn are_refunds_due(
+  rules: Rules,
+  account: Map<Text, Text>,
+  guest: Map<Text, Text>,
+  refunds: Map<Text, Bundle>,
+) -> Bool {
+  every product: Text {
+    if is_paid_twice(account, guest, product)
+        and rules.purchases.get(product) is some(:permanent(permanent)) {
+      refunds.get(product) == permanent.refund
+    } else {
+      not refunds.has(product)
+    }
+  }
+}
+
 pub fn combine(account: Map<Text, Text>, guest: Map<Text, Text>) -> Map<Text, Text> {
   // Every receipt is kept with its product, and none is made up.
   claim if succeeds { has_all(result, account) and has_all(result, guest) }
@@ -25,6 +56,22 @@ pub fn combine(account: Map<Text, Text>, guest: Map<Text, Text>) -> Map<Text, Te
   combined
 }
 
+fn restored_products(account: Map<Text, Text>, guest: Map<Text, Text>) -> Set<Text> {
+  claim every product: Text { result.has(product) == is_restored(account, guest, product) }
+
+  var restored = Set<Text>()
+  for receipt, product in guest {
+    invariant every done in restored { is_restored(account, guest, done) }
+    invariant every done, bought in guest {
+      if not _rest.has(done) and account.has(done) { restored.has(bought) }
+    }
+
+    if account.has(receipt) { restored.add(product) }
+  }
+
+  restored
+}
+
 // Returns the refund for each permanent product that was paid for separately in both saves. If the
 // saves share a receipt for it, the store restored one purchase, and there's nothing to make up
 // for.
@@ -33,14 +80,26 @@ pub fn refunds(
   account: Map<Text, Text>,
   guest: Map<Text, Text>,
 ) -> Map<Text, Bundle> {
+  claim if succeeds { are_refunds_due(rules, account, guest, result) }
+
   owned = Set.of(account.values())
-  var restored = Set<Text>()
-  for receipt, product in guest {
-    if account.has(receipt) { restored.add(product) }
-  }
+  prove every product: Text { owned.has(product) == owns(account, product) }
+  restored = restored_products(account, guest)
 
   var due = Map<Text, Bundle>()
   for _, product in guest {
+    invariant every refunded, refund in due {
+      is_paid_twice(account, guest, refunded)
+        and rules.purchases.get(refunded) is some(:permanent(permanent))
+        and refund == permanent.refund
+    }
+
+    invariant every receipt, bought in guest {
+      if not _rest.has(receipt) and is_paid_twice(account, guest, bought) {
+        due.has(bought) or rules.purchases.get(bought) is some(:consumable)
+      }
+    }
+
     if not owned.has(product) or restored.has(product) { continue }
     match rules.purchases.get(product) else fail Conflict.no_rule("purchases", product) {
       :permanent(permanent) => due[product] = permanent.refund
