@@ -1,9 +1,46 @@
 // Combines the levels of two saves.
 import ./progress { Level }
-import ./rules { Conflict, Rules, add }
+import ./rules { Conflict, Rules, StatRule, add }
 
 pub spec fn is_completed(levels: Map<Text, Level>, name: Str) -> Bool {
   levels.get(name) is some(level) and level.completed
+}
+
+pub spec fn is_kept_by(rule: StatRule, kept: Int, in_account: Int, in_guest: Int) -> Bool {
+  match rule {
+    :highest => (kept == in_account or kept == in_guest) and kept >= in_account and kept >= in_guest
+    :lowest => (kept == in_account or kept == in_guest) and kept <= in_account and kept <= in_guest
+    :sum => kept == in_account + in_guest
+  }
+}
+
+// A statistic that both saves have follows its rule, and one that only one has is kept.
+pub spec fn is_combined(rules: Rules, combined: Level, account: Level, guest: Level) -> Bool {
+  combined.completed == (account.completed or guest.completed) and every stat: Text {
+    if account.stats.get(stat) is some(in_account) and guest.stats.get(stat) is some(in_guest) {
+      rules.levels.get(stat) is some(rule)
+        and combined.stats.get(stat) is some(kept)
+        and is_kept_by(rule, kept, in_account, in_guest)
+    } else {
+      combined.stats.get(stat) == (account.stats.get(stat) else guest.stats.get(stat))
+    }
+  }
+}
+
+// A level that both saves have is combined, one that only one has is kept, and none is made up.
+pub spec fn are_combined(
+  rules: Rules,
+  combined: Map<Text, Level>,
+  account: Map<Text, Level>,
+  guest: Map<Text, Level>,
+) -> Bool {
+  every name: Text {
+    if account.get(name) is some(in_account) and guest.get(name) is some(in_guest) {
+      combined.get(name) is some(level) and is_combined(rules, level, in_account, in_guest)
+    } else {
+      identical(combined.get(name), account.get(name) else guest.get(name))
+    }
+  }
 }
 
 fn combine_stat(rules: Rules, stat: Str, in_account: Int, in_guest: Int) -> Int {
@@ -15,6 +52,8 @@ fn combine_stat(rules: Rules, stat: Str, in_account: Int, in_guest: Int) -> Int 
 }
 
 fn combine_level(rules: Rules, account: Level, guest: Level) -> Level {
+  claim if succeeds { is_combined(rules, result, account, guest) }
+
   var stats = account.stats
   for stat, in_guest in guest.stats {
     stats[stat] = if account.stats.get(stat) is some(in_account) {
@@ -38,6 +77,8 @@ pub fn combine(
       is_completed(result, name) == (is_completed(account, name) or is_completed(guest, name))
     }
   }
+
+  claim if succeeds { are_combined(rules, result, account, guest) }
 
   var combined = account
   for name, in_guest in guest {

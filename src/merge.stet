@@ -104,6 +104,71 @@ pub spec fn pays_refunds(
     }
 }
 
+// The report has each of the guest's levels, as the account had it and has it now.
+pub spec fn reports_levels(
+  combined: Progress,
+  report: Report,
+  account: Progress,
+  guest: Progress,
+) -> Bool {
+  every name: Text {
+    if report.levels.get(name) is some(change) {
+      guest.levels.has(name)
+        and identical(change.before, account.levels.get(name))
+        and combined.levels.get(name) is some(level)
+        and identical(change.after, level)
+    } else {
+      not guest.levels.has(name)
+    }
+  }
+}
+
+// The report has each of the guest's receipts, as either new or shared, and the account gains just
+// the new ones.
+pub spec fn reports_purchases(
+  combined: Progress,
+  report: Report,
+  account: Progress,
+  guest: Progress,
+) -> Bool {
+  every receipt: Text {
+    if account.purchases.has(receipt) {
+      report.shared_purchases.get(receipt) == guest.purchases.get(receipt)
+        and not report.new_purchases.has(receipt)
+    } else {
+      report.new_purchases.get(receipt) == guest.purchases.get(receipt)
+        and report.new_purchases.get(receipt) == combined.purchases.get(receipt)
+        and not report.shared_purchases.has(receipt)
+    }
+  }
+}
+
+// The report has each reward that the account gains, once, and no other.
+pub spec fn reports_new_rewards(combined: Progress, report: Report, account: Progress) -> Bool {
+  report.new_rewards.all_distinct(reward => reward) and every reward: Text {
+    report.new_rewards.has(reward)
+      == (combined.rewards.has(reward) and not account.rewards.has(reward))
+  }
+}
+
+// The combined progress follows the rules, and each part of the report is true of it.
+pub spec fn is_fair(
+  rules: Rules,
+  combined: Progress,
+  report: Report,
+  account: Progress,
+  guest: Progress,
+) -> Bool {
+  loses_nothing(combined, account, guest)
+    and levels.are_combined(rules, combined.levels, account.levels, guest.levels)
+    and finds_duplicates(rules, combined, report, account, guest)
+    and settles_balances(rules, combined, report, account, guest)
+    and pays_refunds(rules, combined, report, account, guest)
+    and reports_levels(combined, report, account, guest)
+    and reports_purchases(combined, report, account, guest)
+    and reports_new_rewards(combined, report, account)
+}
+
 fn combined_balances(settlements: Map<Text, Settlement>) -> Map<Text, Balance> {
   claim every name: Text { result.get(name) == settlements.get(name)?.combined }
 
@@ -112,18 +177,18 @@ fn combined_balances(settlements: Map<Text, Settlement>) -> Map<Text, Balance> {
   combined
 }
 
+fn new_rewards(account: Set<Text>, guest: Set<Text>) -> List<Text> {
+  claim result.all_distinct(reward => reward)
+  claim every reward: Text {
+    result.has(reward) == (guest.has(reward) and not account.has(reward))
+  }
+
+  guest.difference(account).keys()
+}
+
 pub fn combine(rules: Rules, account: Progress, guest: Progress) -> Merged {
-  claim if succeeds { loses_nothing(result.progress, account, guest) }
   claim if succeeds {
-    finds_duplicates(rules, result.progress, result.report, account, guest)
-  }
-
-  claim if succeeds {
-    settles_balances(rules, result.progress, result.report, account, guest)
-  }
-
-  claim if succeeds {
-    pays_refunds(rules, result.progress, result.report, account, guest)
+    is_fair(rules, result.progress, result.report, account, guest)
   }
 
   refunds = purchases.refunds(rules, account.purchases, guest.purchases)
@@ -140,10 +205,10 @@ pub fn combine(rules: Rules, account: Progress, guest: Progress) -> Merged {
     levels: Map.of(guest.levels.keys(), name => {
       (name, LevelChange { before: account.levels.get(name), after: progress.levels[name] })
     }),
-    new_purchases: guest.purchases.filter((receipt, _) => not account.purchases.has(receipt)),
-    shared_purchases: guest.purchases.filter((receipt, _) => account.purchases.has(receipt)),
+    new_purchases: purchases.added(account.purchases, guest.purchases),
+    shared_purchases: purchases.shared(account.purchases, guest.purchases),
     refunds,
-    new_rewards: guest.rewards.difference(account.rewards).keys(),
+    new_rewards: new_rewards(account.rewards, guest.rewards),
     duplicate_rewards: duplicates,
     balances: settlements,
   }

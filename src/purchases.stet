@@ -56,6 +56,24 @@ pub fn combine(account: Map<Text, Text>, guest: Map<Text, Text>) -> Map<Text, Te
   combined
 }
 
+// Returns the guest's purchases that are new to the account.
+pub fn added(account: Map<Text, Text>, guest: Map<Text, Text>) -> Map<Text, Text> {
+  claim every receipt: Text {
+    result.get(receipt) == if account.has(receipt) { none } else { guest.get(receipt) }
+  }
+
+  guest.filter((receipt, _) => not account.has(receipt))
+}
+
+// Returns the guest's purchases that the account has already.
+pub fn shared(account: Map<Text, Text>, guest: Map<Text, Text>) -> Map<Text, Text> {
+  claim every receipt: Text {
+    result.get(receipt) == if account.has(receipt) { guest.get(receipt) } else { none }
+  }
+
+  guest.filter((receipt, _) => account.has(receipt))
+}
+
 fn restored_products(account: Map<Text, Text>, guest: Map<Text, Text>) -> Set<Text> {
   claim every product: Text { result.has(product) == is_restored(account, guest, product) }
 

@@ -13,7 +13,7 @@
 import json
 import uuid
 import ./folders { Pair, WriteFailed }
-import ./merge { Report, finds_duplicates, loses_nothing, pays_refunds, settles_balances }
+import ./merge { Report }
 import ./rules { Conflict, Rules }
 import ./safety { belongs_to, expects, has_absorbed, has_whole, is_recoverable, may_save_account }
 import ./saves { Absorption, Account, Guest, Owner, Reservation }
@@ -32,10 +32,7 @@ spec fn is_taken(pair: Pair) -> Bool {
 
 spec fn is_fair(rules: Rules, now: Account, was: Account, guest: Guest) -> Bool {
   now.absorbed.get(guest.id) is some(absorption)
-    and loses_nothing(now.progress, was.progress, guest.progress)
-    and finds_duplicates(rules, now.progress, absorption.report, was.progress, guest.progress)
-    and settles_balances(rules, now.progress, absorption.report, was.progress, guest.progress)
-    and pays_refunds(rules, now.progress, absorption.report, was.progress, guest.progress)
+    and merge.is_fair(rules, now.progress, absorption.report, was.progress, guest.progress)
 }
 
 // Returns the account's save as the commit writes it.
