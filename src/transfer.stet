@@ -15,7 +15,9 @@ import uuid
 import ./folders { Pair, WriteFailed }
 import ./merge { Report }
 import ./rules { Conflict, Rules }
-import ./safety { belongs_to, expects, has_absorbed, has_whole, is_recoverable, may_save_account }
+import ./safety {
+  belongs_to, expects, has_absorbed, has_whole, is_recoverable, is_unchanged, may_save_account,
+}
 import ./saves { Absorption, Account, Guest, Owner, Reservation }
 import ./standing { Refusal }
 
@@ -87,10 +89,28 @@ fn commit(edit pair: Pair, combined: Account) {
 // The account's save with the guest in it. `is_new` is false if an earlier run committed that.
 pub data Outcome { guest_id: Text, account: Account, is_new: Bool }
 
-pub fn Outcome.report(self) -> read Report { @account.absorbed[@guest_id].report }
+pub fn Outcome.report(self) -> read Report {
+  claim @account.absorbed.get(@guest_id) is some(absorption)
+    and identical(result, absorption.report)
+
+  @account.absorbed[@guest_id].report
+}
+
+// The outcome is about this guest. The account takes it in fairly, unless it has it already.
+spec fn is_outcome(rules: Rules, outcome: Outcome, guest: Guest, account: Account) -> Bool {
+  outcome.guest_id == guest.id
+    and outcome.is_new == not has_absorbed(account, guest)
+    and if outcome.is_new {
+      is_fair(rules, outcome.account, account, guest)
+    } else {
+      identical(outcome.account, account)
+    }
+}
 
 // Works out what `join` would do, and refuses what it would refuse.
 pub fn preview(rules: Rules, guest: Guest, account: Account) -> Outcome {
+  claim if succeeds { is_outcome(rules, result, guest, account) }
+
   if standing.of(guest, account) is :committed {
     Outcome { guest_id: guest.id, account, is_new: false }
   } else {
@@ -106,6 +126,22 @@ pub fn join(rules: Rules, edit pair: Pair) -> Outcome {
 
   claim if succeeds and not has_absorbed(old pair.account, old pair.guest) {
     is_fair(rules, pair.account, old pair.account, old pair.guest)
+  }
+
+  // It does just what the preview says, unless a write fails, and refuses what the preview does.
+  claim if preview(rules, old pair.guest, old pair.account) returns previewed {
+    if succeeds { identical(result, previewed) } else { fails WriteFailed }
+  }
+
+  claim if preview(rules, old pair.guest, old pair.account) fails {
+    fails and Pair.save_guest never called and Pair.save_account never called
+  }
+
+  // Even in a merge that's cut short, the only progress that's committed is what was previewed.
+  claim before Pair.save_account(_, now) {
+    is_unchanged(old pair.account, now)
+      or (preview(rules, old pair.guest, old pair.account) returns previewed
+        and identical(now, previewed.account))
   }
 
   outcome = preview(rules, pair.guest, pair.account)  // Any refusal comes before the first write.
@@ -126,6 +162,20 @@ pub fn join(rules: Rules, edit pair: Pair) -> Outcome {
 
 pub type Recovery = nothing_to_do(guest_id: Text) | released(guest_id: Text) | finished(Outcome)
 
+spec fn describes(recovery: Recovery, was: Pair) -> Bool {
+  spec is_in = has_absorbed(was.account, was.guest)
+  spec was_begun = was.guest.status is not :free or was.account.expecting.has(was.guest.id)
+
+  match recovery {
+    :nothing_to_do(id) => id == was.guest.id and not is_in and not was_begun
+    :released(id) => id == was.guest.id and not is_in and was_begun
+    :finished(outcome) => outcome.guest_id == was.guest.id
+      and is_in
+      and not outcome.is_new
+      and identical(outcome.account, was.account)
+  }
+}
+
 // Needs no rules, since a merge that's finished here has been worked out and committed already.
 pub fn recover(edit pair: Pair) -> Recovery {
   // No reservation is left, and recovery never changes what an account has.
@@ -137,7 +187,11 @@ pub fn recover(edit pair: Pair) -> Recovery {
     }
   }
 
-  claim identical(pair.account.progress, old pair.account.progress)
+  claim is_unchanged(old pair.account, pair.account)
+  claim before Pair.save_account(_, now) { is_unchanged(old pair.account, now) }
+
+  // What's reported is what happened.
+  claim if succeeds { describes(result, old pair) }
 
   // Whatever a kill has left, only a write that fails can stop the recovery of this account's
   // guest.
