@@ -1,6 +1,6 @@
 // Combines the balances of two saves, less the rewards that both have collected.
 import ./progress { Amount, Balance, Bundle }
-import ./rules { Conflict, CurrencyRule, Rules, add }
+import ./rules { Conflict, CurrencyRule, Rules, add, fits }
 
 // How one combined balance was worked out.
 pub data Settlement {
@@ -69,6 +69,7 @@ fn settle(
 }
 
 fn total(bundles: Map<Text, Bundle>, name: Str) -> Amount {
+  claim succeeds == fits(worth(bundles, name))
   claim if succeeds { result == worth(bundles, name) }
 
   var sum: Amount = 0
@@ -76,8 +77,13 @@ fn total(bundles: Map<Text, Bundle>, name: Str) -> Amount {
   sum
 }
 
+pub spec fn has_reward_rules(rules: Rules, account: Set<Text>, guest: Set<Text>) -> Bool {
+  every reward in guest { not account.has(reward) or rules.rewards.has(reward) }
+}
+
 // Returns what each reward that's in both saves gave.
 pub fn duplicates(rules: Rules, account: Set<Text>, guest: Set<Text>) -> Map<Text, Bundle> {
+  claim succeeds == has_reward_rules(rules, account, guest)
   claim if succeeds {
     every reward: Text {
       if account.has(reward) and guest.has(reward) {
@@ -125,6 +131,24 @@ pub spec fn is_involved(
   account.has(name) or guest.has(name) or gives(duplicates, name) or gives(refunds, name)
 }
 
+// Each currency or item that's involved has a rule, and its totals fit.
+pub spec fn can_combine(
+  rules: Rules,
+  account: Map<Text, Balance>,
+  guest: Map<Text, Balance>,
+  duplicates: Map<Text, Bundle>,
+  refunds: Map<Text, Bundle>,
+) -> Bool {
+  every name: Text {
+    if is_involved(account, guest, duplicates, refunds, name) {
+      rules.currencies.get(name) is some(rule)
+        and (rule is :highest or fits(held(account, name).earned + held(guest, name).earned))
+        and fits(held(account, name).paid + held(guest, name).paid + worth(refunds, name))
+        and fits(worth(duplicates, name))
+    }
+  }
+}
+
 // Settles each currency or item that either save holds, or that a duplicate or a refund gives.
 pub fn combine(
   rules: Rules,
@@ -133,6 +157,7 @@ pub fn combine(
   duplicates: Map<Text, Bundle>,
   refunds: Map<Text, Bundle>,
 ) -> Map<Text, Settlement> {
+  claim succeeds == can_combine(rules, account, guest, duplicates, refunds)
   claim if succeeds {
     every name: Text {
       result.has(name) == is_involved(account, guest, duplicates, refunds, name)

@@ -1,6 +1,6 @@
 // Combines the levels of two saves.
 import ./progress { Level }
-import ./rules { Conflict, Rules, StatRule, add }
+import ./rules { Conflict, Rules, StatRule, add, fits }
 
 pub spec fn is_completed(levels: Map<Text, Level>, name: Str) -> Bool {
   levels.get(name) is some(level) and level.completed
@@ -43,6 +43,21 @@ pub spec fn are_combined(
   }
 }
 
+// Each statistic that both saves have has a rule, and fits if it's a sum.
+pub spec fn can_combine_level(rules: Rules, account: Level, guest: Level) -> Bool {
+  every stat, in_guest in guest.stats {
+    if account.stats.get(stat) is some(in_account) {
+      rules.levels.get(stat) is some(rule) and (rule is not :sum or fits(in_account + in_guest))
+    }
+  }
+}
+
+pub spec fn can_combine(rules: Rules, account: Map<Text, Level>, guest: Map<Text, Level>) -> Bool {
+  every name, in_guest in guest {
+    if account.get(name) is some(in_account) { can_combine_level(rules, in_account, in_guest) }
+  }
+}
+
 fn combine_stat(rules: Rules, stat: Str, in_account: Int, in_guest: Int) -> Int {
   match rules.levels.get(stat) else fail Conflict.no_rule("levels", stat) {
     :highest => max(in_account, in_guest)
@@ -52,6 +67,7 @@ fn combine_stat(rules: Rules, stat: Str, in_account: Int, in_guest: Int) -> Int 
 }
 
 fn combine_level(rules: Rules, account: Level, guest: Level) -> Level {
+  claim succeeds == can_combine_level(rules, account, guest)
   claim if succeeds { is_combined(rules, result, account, guest) }
 
   var stats = account.stats
@@ -71,6 +87,8 @@ pub fn combine(
   account: Map<Text, Level>,
   guest: Map<Text, Level>,
 ) -> Map<Text, Level> {
+  claim succeeds == can_combine(rules, account, guest)
+
   // A level is completed if, and only if, either save had completed it.
   claim if succeeds {
     every name: Text {

@@ -169,6 +169,16 @@ pub spec fn is_fair(
     and reports_new_rewards(combined, report, account)
 }
 
+// No rule that's needed is missing, no receipt is for two products, and every total fits. The two
+// calls have claims of their own, which say just when they fail and what they return.
+pub spec fn can_combine(rules: Rules, account: Progress, guest: Progress) -> Bool {
+  levels.can_combine(rules, account.levels, guest.levels)
+    and purchases.receipts_agree(account.purchases, guest.purchases)
+    and purchases.refunds(rules, account.purchases, guest.purchases) returns refunds
+    and balances.duplicates(rules, account.rewards, guest.rewards) returns duplicates
+    and balances.can_combine(rules, account.balances, guest.balances, duplicates, refunds)
+}
+
 fn combined_balances(settlements: Map<Text, Settlement>) -> Map<Text, Balance> {
   claim every name: Text { result.get(name) == settlements.get(name)?.combined }
 
@@ -187,6 +197,7 @@ fn new_rewards(account: Set<Text>, guest: Set<Text>) -> List<Text> {
 }
 
 pub fn combine(rules: Rules, account: Progress, guest: Progress) -> Merged {
+  claim succeeds == can_combine(rules, account, guest)
   claim if succeeds {
     is_fair(rules, result.progress, result.report, account, guest)
   }

@@ -37,7 +37,19 @@ pub spec fn are_refunds_due(
   }
 }
 
+pub spec fn receipts_agree(account: Map<Text, Text>, guest: Map<Text, Text>) -> Bool {
+  every receipt, product in guest { not account.has(receipt) or account.get(receipt) == product }
+}
+
+pub spec fn has_rules(rules: Rules, account: Map<Text, Text>, guest: Map<Text, Text>) -> Bool {
+  every _, product in guest {
+    if is_paid_twice(account, guest, product) { rules.purchases.has(product) }
+  }
+}
+
 pub fn combine(account: Map<Text, Text>, guest: Map<Text, Text>) -> Map<Text, Text> {
+  claim succeeds == receipts_agree(account, guest)
+
   // Every receipt is kept with its product, and none is made up.
   claim if succeeds { has_all(result, account) and has_all(result, guest) }
   claim if succeeds {
@@ -98,6 +110,7 @@ pub fn refunds(
   account: Map<Text, Text>,
   guest: Map<Text, Text>,
 ) -> Map<Text, Bundle> {
+  claim succeeds == has_rules(rules, account, guest)
   claim if succeeds { are_refunds_due(rules, account, guest, result) }
 
   owned = Set.of(account.values())

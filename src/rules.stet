@@ -42,9 +42,11 @@ pub Conflict is Shown {
 
 pub fn decode(contents: [u8]) -> Rules { json.decode_strict<Rules>(contents) }
 
+pub spec fn fits(total: Int) -> Bool { Int.min_value() <= total <= Int.max_value() }
+
 // Adds two amounts of `name`, and refuses a total that a save can't hold.
 pub fn add(name: Str, first: Int, second: Int) -> Int {
-  claim succeeds == (Int.min_value() <= first + second <= Int.max_value())
+  claim succeeds == fits(first + second)
   claim if succeeds { result == first + second }
 
   first.checked_add(second) else fail Conflict.too_large(name)
