@@ -16,7 +16,8 @@ import ./folders { Pair, WriteFailed }
 import ./merge { Report }
 import ./rules { Conflict, Rules }
 import ./safety {
-  belongs_to, expects, has_absorbed, has_whole, is_recoverable, is_unchanged, may_save_account,
+  belongs_to, expects, has_absorbed, has_whole, is_recoverable, is_unchanged, leaves_others_alone,
+  may_save_account,
 }
 import ./saves { Absorption, Account, Guest, Owner, Reservation }
 import ./standing { Refusal }
@@ -28,13 +29,33 @@ spec fn is_complete(pair: Pair) -> Bool {
 }
 
 // The guest is another account's.
-spec fn is_taken(pair: Pair) -> Bool {
-  pair.guest.status is not :free and not belongs_to(pair.guest, pair.account.id)
+spec fn is_taken(guest: Guest, account: Account) -> Bool {
+  guest.status is not :free and not belongs_to(guest, account.id)
 }
 
 spec fn is_fair(rules: Rules, now: Account, was: Account, guest: Guest) -> Bool {
   now.absorbed.get(guest.id) is some(absorption)
     and merge.is_fair(rules, now.progress, absorption.report, was.progress, guest.progress)
+}
+
+fn with_guest(rules: Rules, guest: Guest, account: Account) -> Account {
+  claim succeeds == merge.can_combine(rules, account.progress, guest.progress)
+  claim if succeeds { is_fair(rules, result, account, guest) }
+  claim if succeeds {
+    has_whole(result, guest) and leaves_others_alone(account, result, guest)
+  }
+
+  merged = merge.combine(rules, account.progress, guest.progress)
+  var combined = Account { ..account, progress: merged.progress }
+  combined.expecting.retain((id, _) => id != guest.id)
+  combined.absorbed[guest.id] = Absorption { guest_progress: guest.progress, report: merged.report }
+  combined
+}
+
+// The two saves can be combined, and the result is short enough to read back.
+spec fn can_absorb(rules: Rules, guest: Guest, account: Account) -> Bool {
+  with_guest(rules, guest, account) returns combined
+    and saves.encode(:account(combined)).size <= json.max_size
 }
 
 // Returns the account's save as the commit writes it.
@@ -44,10 +65,7 @@ fn absorbing(
   account: Account,
   max_bytes: Int = json.max_size,
 ) -> Account {
-  merged = merge.combine(rules, account.progress, guest.progress)
-  var combined = Account { ..account, progress: merged.progress }
-  combined.expecting.retain((id, _) => id != guest.id)
-  combined.absorbed[guest.id] = Absorption { guest_progress: guest.progress, report: merged.report }
+  combined = with_guest(rules, guest, account)
 
   // A save that's too long to read back would be as good as lost.
   if saves.encode(:account(combined)).size > max_bytes { fail Conflict.too_large("account") }
@@ -109,6 +127,13 @@ spec fn is_outcome(rules: Rules, outcome: Outcome, guest: Guest, account: Accoun
 
 // Works out what `join` would do, and refuses what it would refuse.
 pub fn preview(rules: Rules, guest: Guest, account: Account) -> Outcome {
+  claim succeeds
+    == if has_absorbed(account, guest) {
+      belongs_to(guest, account.id) and has_whole(account, guest)
+    } else {
+      not is_taken(guest, account) and can_absorb(rules, guest, account)
+    }
+
   claim if succeeds { is_outcome(rules, result, guest, account) }
 
   if standing.of(guest, account) is :committed {
@@ -183,7 +208,7 @@ pub fn recover(edit pair: Pair) -> Recovery {
     if has_absorbed(old pair.account, old pair.guest) {
       is_complete(pair)
     } else {
-      pair.guest.status is :free
+      pair.guest.status is :free and not pair.account.expecting.has(pair.guest.id)
     }
   }
 
@@ -193,10 +218,12 @@ pub fn recover(edit pair: Pair) -> Recovery {
   // What's reported is what happened.
   claim if succeeds { describes(result, old pair) }
 
-  // Whatever a kill has left, only a write that fails can stop the recovery of this account's
-  // guest.
-  claim if is_recoverable(old pair.guest, old pair.account) and not is_taken(old pair) {
+  // It accepts whatever a kill can leave of this account's guest, and refuses all else unwritten.
+  claim if is_recoverable(old pair.guest, old pair.account)
+      and not is_taken(old pair.guest, old pair.account) {
     succeeds or fails WriteFailed
+  } else {
+    fails Refusal and Pair.save_guest never called and Pair.save_account never called
   }
 
   match standing.of(pair.guest, pair.account) {
