@@ -34,15 +34,38 @@ pub WriteFailed is Shown {
 type SaveFile { path: Path, seen: Snapshot }
 
 fn load(folder: Path) -> (Save, SaveFile) {
+  // The save is what the file held, and it's that file which a write will replace.
+  claim if succeeds {
+    any io.read(path, _) returned contents {
+      path == result.1.path
+        and result.1.seen.bytes == contents
+        and saves.decode(contents) returns save
+        and identical(save, result.0)
+    }
+  }
+
   path: Path = "{folder}/save.json"
   contents = io.read(path)
   save = saves.decode(contents) catch e { fail BadFile { path: path.display(), reason: "{e}" } }
   (save, SaveFile { path, seen: Snapshot { bytes: contents } })
 }
 
+pub spec fn has_write_failed() -> Bool { Snapshot.replace_if_unchanged failed _ }
+
 // Replaces the file in one rename, and syncs it and its folder. It fails if a program that ignores
 // the lock has written the file meanwhile.
 fn SaveFile.replace(edit self, save: Save) {
+  claim never uses files except [Snapshot.replace_if_unchanged]
+  claim before Snapshot.replace_if_unchanged(seen, path, contents, _) {
+    seen.bytes == (old self).seen.bytes
+      and path == (old self).path
+      and contents == saves.encode(save).bytes
+  }
+
+  claim fails == has_write_failed()
+  claim if succeeds { Snapshot.replace_if_unchanged returned _ }
+  claim @path == old @path
+
   contents = saves.encode(save).into_bytes()
   @seen.replace_if_unchanged(@path, contents) catch cause { fail WriteFailed { cause } }
   @seen = Snapshot { bytes: contents }
@@ -66,6 +89,21 @@ pub type Pair {
 }
 
 pub fn Pair.open(guest_folder: Path, account_folder: Path) -> Pair {
+  // A save that was read before its folder was locked might be out of date.
+  claim before load(folder) { lock(folder) returned _ }
+  claim if succeeds {
+    any load(folder) returned loaded {
+      folder == guest_folder and identical(loaded, (Save.guest(result.guest), result.guest_file))
+    }
+  }
+
+  claim if succeeds {
+    any load(folder) returned loaded {
+      folder == account_folder
+        and identical(loaded, (Save.account(result.account), result.account_file))
+    }
+  }
+
   if io.is_same_file(guest_folder, account_folder) {
     fail BadFile { path: guest_folder.display(), reason: "a save can't be merged into itself" }
   }
@@ -88,6 +126,11 @@ pub fn Pair.open(guest_folder: Path, account_folder: Path) -> Pair {
 
 pub fn Pair.save_guest(edit self, take guest: Guest) {
   proved require safety.may_save_guest(@guest, guest, @account)
+  claim before SaveFile.replace(file, save) {
+    identical(file, old @guest_file) and save is :guest(saved) and identical(saved, guest)
+  }
+
+  claim if succeeds { SaveFile.replace returned _ and identical(@guest, guest) }
 
   @guest_file.replace(:guest(guest))
   @guest = guest
@@ -95,6 +138,11 @@ pub fn Pair.save_guest(edit self, take guest: Guest) {
 
 pub fn Pair.save_account(edit self, take account: Account) {
   proved require safety.may_save_account(@account, account, @guest)
+  claim before SaveFile.replace(file, save) {
+    identical(file, old @account_file) and save is :account(saved) and identical(saved, account)
+  }
+
+  claim if succeeds { SaveFile.replace returned _ and identical(@account, account) }
 
   @account_file.replace(:account(account))
   @account = account

@@ -12,7 +12,7 @@
 // shows. A step that an earlier run made is therefore written again before it's built on.
 import json
 import uuid
-import ./folders { Pair, WriteFailed }
+import ./folders { Pair, WriteFailed, has_write_failed }
 import ./merge { Report }
 import ./rules { Conflict, Rules }
 import ./safety {
@@ -155,7 +155,7 @@ pub fn join(rules: Rules, edit pair: Pair) -> Outcome {
 
   // It does just what the preview says, unless a write fails, and refuses what the preview does.
   claim if preview(rules, old pair.guest, old pair.account) returns previewed {
-    if succeeds { identical(result, previewed) } else { fails WriteFailed }
+    if succeeds { identical(result, previewed) } else { fails WriteFailed and has_write_failed() }
   }
 
   claim if preview(rules, old pair.guest, old pair.account) fails {
@@ -221,7 +221,7 @@ pub fn recover(edit pair: Pair) -> Recovery {
   // It accepts whatever a kill can leave of this account's guest, and refuses all else unwritten.
   claim if is_recoverable(old pair.guest, old pair.account)
       and not is_taken(old pair.guest, old pair.account) {
-    succeeds or fails WriteFailed
+    succeeds or (fails WriteFailed and has_write_failed())
   } else {
     fails Refusal and Pair.save_guest never called and Pair.save_account never called
   }
