@@ -2,7 +2,7 @@
 import cli
 import io
 import ./explain
-import ./folders { Pair }
+import ./folders { Pair, WriteFailed, has_write_failed }
 import ./rules
 import ./saves
 import ./standing
@@ -37,6 +37,27 @@ Merge is cli.Cli { rules as "--rules FILE" }
 // Returns what to print. The folders are unlocked by then, so a slow reader holds nobody up.
 fn run(command: Command) -> Text {
   claim if command is :preview(_, _, _) | :show(_) { folders.SaveFile.replace never called }
+  claim (fails WriteFailed) == has_write_failed()
+  claim succeeds or fails WriteFailed or folders.SaveFile.replace never called
+
+  // What's printed is the explanation of what this run worked out or did.
+  claim if succeeds {
+    match command {
+      :preview(_, _, options) => any transfer.preview returned outcome {
+        result
+          == if options.json {
+            saves.encode(:account(outcome.account))
+          } else {
+            explain.preview(outcome)
+          }
+      }
+      :merge(_, _, _) => any transfer.join returned outcome { result == explain.merged(outcome) }
+      :recover(_, _) => any transfer.recover returned recovery {
+        result == explain.recovered(recovery)
+      }
+      :show(_) => any folders.read_save returned save { result == explain.save(save) }
+    }
+  }
 
   match command {
     :preview(guest, account, options) => {
@@ -59,12 +80,16 @@ fn run(command: Command) -> Text {
 }
 
 fn main() -> u8 {
+  // The exit code says whether anything was changed, and whether a recovery is needed.
+  claim if result == 1 or result == 2 { folders.SaveFile.replace never called }
+  claim (result == 3) == has_write_failed()
+
   command = cli.read<Command>("savemerge") catch e { return cli.report(e) }
   output = run(command) catch e {
     exit_code: u8 = match e {
       rules.Conflict(_) | standing.Refusal(_) | folders.InUse(_) => 1
       folders.BadFile(_) | io.Error(_) => 2
-      folders.WriteFailed(_) => 3
+      WriteFailed(_) => 3
     }
 
     return io.report(exit_code, "savemerge: {e}")

@@ -155,12 +155,16 @@ pub fn join(rules: Rules, edit pair: Pair) -> Outcome {
 
   // It does just what the preview says, unless a write fails, and refuses what the preview does.
   claim if preview(rules, old pair.guest, old pair.account) returns previewed {
-    if succeeds { identical(result, previewed) } else { fails WriteFailed and has_write_failed() }
+    if succeeds { identical(result, previewed) } else { fails WriteFailed }
   }
 
   claim if preview(rules, old pair.guest, old pair.account) fails {
     fails and Pair.save_guest never called and Pair.save_account never called
   }
+
+  // A write that fails is always reported, and any other failure comes before the first write.
+  claim (fails WriteFailed) == has_write_failed()
+  claim succeeds or fails WriteFailed or folders.SaveFile.replace never called
 
   // Even in a merge that's cut short, the only progress that's committed is what was previewed.
   claim before Pair.save_account(_, now) {
@@ -221,10 +225,13 @@ pub fn recover(edit pair: Pair) -> Recovery {
   // It accepts whatever a kill can leave of this account's guest, and refuses all else unwritten.
   claim if is_recoverable(old pair.guest, old pair.account)
       and not is_taken(old pair.guest, old pair.account) {
-    succeeds or (fails WriteFailed and has_write_failed())
+    succeeds or fails WriteFailed
   } else {
     fails Refusal and Pair.save_guest never called and Pair.save_account never called
   }
+
+  claim (fails WriteFailed) == has_write_failed()
+  claim succeeds or fails WriteFailed or folders.SaveFile.replace never called
 
   match standing.of(pair.guest, pair.account) {
     :free => :nothing_to_do(pair.guest.id)
