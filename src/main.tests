@@ -290,12 +290,39 @@ test "whatever fails, a second account never gets the guest too" with scenarios 
 
 test "a merge doesn't build on a reservation that a killed run never synced" with scenarios {
   with_example(() => {
-    write_uncommitted_merge()
+    // The account expects the guest, or is an older copy that doesn't know of it.
+    if each(true, false) { write_uncommitted_merge() } else { write_reserved_guest() }
     write_file("guest/staged", read_file_bytes("guest/save.json") else panic("it's missing"))
     write_file("guest/save.json", guest_save)
     main_host().run_function(() => io.rename("guest/staged", "guest/save.json", durable: false))
 
     _ = simulate(() => run_command(merge_command))
+    expect_guest_in_one_place()
+  })
+}
+
+// Each write syncs the file and then its folder.
+const syncs_per_write = 2
+
+fn merge_until_disk_fails(good_syncs: Int) {
+  set_disk_fault(:error_after(good_syncs))
+  expect run_command(merge_command).exit_code == 3
+  set_disk_fault(:ok)
+}
+
+test "a copy of the account from an earlier attempt can't free the guest for a rival"
+    with scenarios {
+  with_example(() => {
+    merge_until_disk_fails(2 * syncs_per_write)
+    expect guest_in("guest").status is :reserved(_)
+    write_file("backup/save.json", read_file_bytes("account/save.json") else panic("it's missing"))
+
+    // The second attempt makes two writes to release the guest, and then the usual four.
+    merge_until_disk_fails(each(0..6 * syncs_per_write))
+    _ = run_command("recover guest backup")
+    expect_guest_in_one_place()
+    _ = run_command(rival_command)
+    expect owners().size == 1 or guest_in("guest").status is :reserved(_)
     expect_guest_in_one_place()
   })
 }
