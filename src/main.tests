@@ -2,7 +2,7 @@
 import tasks
 import server/scenarios {
   CommandResult, check_all_or_nothing, check_concurrent, main_host, power_loss, read_file,
-  read_file_bytes, run_command, set_disk_fault, write_file,
+  read_file_bytes, run_command, set_disk_fault, start_command, write_file,
 }
 import ./progress { Balance }
 import ./saves { Account, Guest, Owner, Reservation }
@@ -116,6 +116,39 @@ test "rules that are incomplete or misspelled are refused" with scenarios {
   })
 }
 
+test "a misspelled refund is refused, and not taken for no refund" with scenarios {
+  with_example(() => {
+    write_file("rules.json", rules_file.replace(`"refund"`, `"refunds"`))
+    refused = run_command(merge_command)
+    expect refused.exit_code == 2 and refused.stderr.contains("refunds")
+    expect_saves_untouched()
+  })
+}
+
+test "saves that can't be combined are refused, with the reason" with scenarios {
+  with_example(() => {
+    (was, now, reason) = each(
+      ("GPA.2002", "GPA.1001", "receipt GPA.1001 is for a different product in each save"),
+      (`"paid": 80`, `"paid": 9223372036854775807`, "the combined gems would be too large to save"),
+    )
+    changed = guest_save.replace(was, now)
+    write_file("guest/save.json", changed)
+    expect run_command(merge_command)
+      == CommandResult { exit_code: 1, stderr: "savemerge: {reason}\n" }
+    expect read_file_bytes("guest/save.json") == changed
+    expect read_file_bytes("account/save.json") == account_save
+  })
+}
+
+test "a merge whose output is lost says so, and show has the explanation" with scenarios {
+  with_example(() => {
+    merging = start_command(merge_command)
+    merging.close_output()
+    expect merging.wait_for_exit(1m) == 4
+    expect run_command("show account").stdout.ends_with(explanation)
+  })
+}
+
 test "a merge writes the save that was previewed, and keeps its explanation" with scenarios {
   with_example(() => {
     previewed = run_command("{preview_command} --json").stdout
@@ -218,6 +251,21 @@ test "recovery finishes a merge that was committed, and explains it" with scenar
     heading = "Guest vieras-7 had already joined account aino.\n"
     expect run_command(recover_command) == CommandResult { stdout: heading + explanation }
     expect (guest_in("guest"), account_in("account")) == after
+  })
+}
+
+test "a guest that was played after the commit keeps what it has bought since" with scenarios {
+  with_example(() => {
+    write_killed_merge("guest", :committed)
+    var guest = guest_in("guest")
+    guest.progress.purchases["GPA.2003"] = "gem_pouch"
+    write_file("guest/save.json", saves.encode(:guest(guest)))
+    account = account_in("account")
+
+    reason = "the guest has changed since the account absorbed it; both are left as they are"
+    expect run_command(each(recover_command, merge_command))
+      == CommandResult { exit_code: 1, stderr: "savemerge: {reason}\n" }
+    expect (guest_in("guest"), account_in("account")) == (guest, account)
   })
 }
 
