@@ -1,4 +1,6 @@
 // savemerge: absorbs a guest's game into an existing player's save. README.md describes it.
+must only panic explicitly
+
 import cli
 import io
 import ./explain
@@ -11,7 +13,7 @@ import ./transfer
 // Every write goes through the two methods that require it to be safe (src/safety.stet). None
 // follows a write that failed, after which the disk may not hold what the Pair does.
 claim never uses files except [files.read, folders.lock, Pair.save_guest, Pair.save_account]
-claim never uses files except [files.read, folders.lock, folders.SaveFile.replace]
+claim never uses files except [files.read, io.lock, folders.SaveFile.replace]
 claim before folders.SaveFile.replace(_, _) { folders.SaveFile.replace never failed }
 
 // Absorbs a guest's game into an existing player's save.

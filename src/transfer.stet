@@ -106,6 +106,7 @@ fn commit(edit pair: Pair, combined: Account) {
 
 // The account's save with the guest in it. `is_new` is false if an earlier run committed that.
 pub data Outcome { guest_id: Text, account: Account, is_new: Bool }
+  where account.absorbed.has(guest_id)
 
 pub fn Outcome.report(self) -> read Report {
   claim @account.absorbed.get(@guest_id) is some(absorption)
