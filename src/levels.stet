@@ -15,15 +15,25 @@ pub spec fn is_kept_by(rule: StatRule, kept: Int, in_account: Int, in_guest: Int
 }
 
 // A statistic that both saves have follows its rule, and one that only one has is kept.
+pub spec fn is_stat_combined(
+  rules: Rules,
+  combined: Int?,
+  account: Level,
+  guest: Level,
+  stat: Str,
+) -> Bool {
+  if account.stats.get(stat) is some(in_account) and guest.stats.get(stat) is some(in_guest) {
+    rules.levels.get(stat) is some(rule)
+      and combined is some(kept)
+      and is_kept_by(rule, kept, in_account, in_guest)
+  } else {
+    combined == (account.stats.get(stat) else guest.stats.get(stat))
+  }
+}
+
 pub spec fn is_combined(rules: Rules, combined: Level, account: Level, guest: Level) -> Bool {
   combined.completed == (account.completed or guest.completed) and every stat: Text {
-    if account.stats.get(stat) is some(in_account) and guest.stats.get(stat) is some(in_guest) {
-      rules.levels.get(stat) is some(rule)
-        and combined.stats.get(stat) is some(kept)
-        and is_kept_by(rule, kept, in_account, in_guest)
-    } else {
-      combined.stats.get(stat) == (account.stats.get(stat) else guest.stats.get(stat))
-    }
+    is_stat_combined(rules, combined.stats.get(stat), account, guest, stat)
   }
 }
 
@@ -72,6 +82,15 @@ fn combine_level(rules: Rules, account: Level, guest: Level) -> Level {
 
   var stats = account.stats
   for stat, in_guest in guest.stats {
+    // A statistic is as the account had it until its turn comes, and is then combined.
+    invariant every name: Text {
+      if guest.stats.has(name) and not _rest.has(name) {
+        is_stat_combined(rules, stats.get(name), account, guest, name)
+      } else {
+        stats.get(name) == account.stats.get(name)
+      }
+    }
+
     stats[stat] = if account.stats.get(stat) is some(in_account) {
       combine_stat(rules, stat, in_account, in_guest)
     } else {
