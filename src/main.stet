@@ -86,6 +86,11 @@ fn main() -> u8 {
   claim if result == 1 or result == 2 { folders.SaveFile.replace never called }
   claim (result == 3) == has_write_failed()
 
+  // Apart from --help, 0 means that the command was carried out and its output was printed.
+  claim if result == 0 {
+    cli.read failed _ or any run returned output { io.write_stdout(output.bytes) returned _ }
+  }
+
   command = cli.read<Command>("savemerge") catch e { return cli.report(e) }
   output = run(command) catch e {
     exit_code: u8 = match e {
