@@ -16,13 +16,16 @@ SPEC.md is a brief, so these were decided here. The owner may want otherwise.
 
 ## Rules that must always hold
 1. My guest game goes into one account at most, and only once, wherever the program is killed.
-2. I never lose anything that I paid for.
+2. I never lose anything that I paid for, and I get just the refunds that I'm due.
 3. A level that I completed in either save stays completed.
 4. A one-time reward that I earned in both saves counts once.
 5. None of my balances goes below zero.
 6. After a kill, recovery leaves my guest game either wholly in the account, or free to play as it
-   was.
-7. The preview changes nothing, and the explanation that I get is what really happened.
+   was, whatever other guests have done with that account meanwhile.
+7. The preview changes nothing, and the explanation that I get is what really happened. A later
+   merge doesn't change it.
+8. My merge or recovery is only refused for a reason that README.md or this page gives, and then
+   nothing is changed.
 
 ## Other rules
 - A rule that's needed and missing refuses the merge. Every currency or item needs one. A statistic,

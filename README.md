@@ -64,24 +64,53 @@ next begins.
 | 4. The guest is marked as absorbed | prints the explanation |
 
 ## What's proved, and what's tested
-Proved:
-- **A guest goes into at most one account, once.** Each write keeps this true, so it holds wherever
-  a kill falls between them (src/safety.stet). That assumes distinct ids, and that nothing else
-  changes or copies the saves. NOTES.md says what happens with copies.
-- **No receipt, paid balance or completed level is lost** from either save by any write.
-- **A reward that's in both saves counts once,** as the table of rules says, and no balance is below
-  zero. The explanation that's saved has the true balances, from before and after.
-- A recovery that succeeds leaves the guest absorbed if the account has it, and otherwise free. It
-  never changes the account's progress.
-- `preview` and `show` never write a save.
+Proved of every write, and so wherever a kill falls between them (src/safety.stet):
+- **A guest goes into at most one account, once.**
+- **No receipt, paid balance or completed level is lost** from either save.
+- **An interrupted merge stays recoverable.** One guest's merge or recovery never touches another
+  guest's unfinished merge, record or explanation.
 
-Only tested:
-- That each write is atomic, durable and reads back as it was meant, and that the locks keep runs
-  apart. Simulations try kills, power cuts, disk errors and races at the file operations, and
-  test/kill.sh kills the built program at each write, sync and rename.
-- That a merge or a recovery succeeds when it should, and that the preview matches the merge.
-- Level statistics, which purchases get a refund, and the rest of the explanation and its wording.
+The first and last of those assume distinct ids, and that nothing but savemerge changes a reserved
+or absorbed guest or the fields that it adds, or copies a save. NOTES.md says what happens with
+copies.
+
+Proved of the combined save (src/merge.stet):
+- **A reward that's in both saves counts once,** as the table of rules says, and no balance is below
+  zero.
+- **Just the refunds that are due are paid.** Each paid balance is exactly what the two saves had
+  paid for, plus those refunds.
+- Each level's statistics follow their rules, and no level, receipt or reward is made up.
+- **The explanation that's saved is true.** It has each of the guest's levels and receipts, each new
+  or duplicate reward, each refund and each balance, with the values from before and after.
+
+Proved of the commands, once the saves and the rules have been read (src/transfer.stet,
+src/main.stet):
+- **A merge commits just the save that the preview gives** for the same saves and rules, even if
+  it's cut short afterward. `preview` and `show` never write a save.
+- **A valid merge is accepted,** and only a write that fails can stop it. It's refused only if the
+  guest is another account's, is a copy of an absorbed one or has changed since it was absorbed, a
+  rule that's needed is missing, a receipt is for two products, or a total or the save is too large.
+- **Recovery accepts whatever a kill has left** of this account's guest, and only a write that fails
+  can stop it. It leaves the guest absorbed if the account has it, and otherwise free, and says
+  which. It never changes the account's progress or its explanations.
+- Exit codes 1 and 2 mean that no save was written, and 3 that a write failed. 0 means that the
+  command was carried out and its output was printed.
+- Both saves are read after their locks are taken, and each is written back to the file that it came
+  from. No write follows one that failed.
+- No index, sum or lookup in savemerge's own code can crash it. Running out of memory can.
+
+The proofs stop at the calls that lock, read and replace a file, at the JSON, and at the words that
+are printed. So these are only tested:
+- That each write is atomic and durable, that a step which a killed run never synced isn't built on,
+  and that the locks keep runs apart. Simulations try kills, power cuts, disk errors and races at
+  the file operations, with two guests and with two accounts. test/kill.sh kills the built program
+  at each write, sync and rename.
+- That a save reads back as it was written, that valid files are read and damaged ones refused, and
+  that each command uses the folders and rules that it was given.
+- That each attempt at a merge has a new token, so that an older copy of the account can't release
+  the guest.
+- Putting the saved explanation into words, and the messages.
 - Size. Saves with 100,000 levels, purchases and rewards each merge in about a second.
 
-Checked on every run: a save has no negative amount and no unknown or repeated field, and no total
-overflows.
+Checked on every run: a save has no negative amount and no unknown or repeated field, and hasn't
+been changed since it was read by a program that ignores the lock.
