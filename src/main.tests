@@ -352,9 +352,9 @@ test "a merge doesn't build on a reservation that a killed run never synced" wit
 // Each write syncs the file and then its folder.
 const syncs_per_write = 2
 
-fn merge_until_disk_fails(good_syncs: Int) {
+fn merge_until_disk_fails(good_syncs: Int, command: Str = merge_command) {
   set_disk_fault(:error_after(good_syncs))
-  expect run_command(merge_command).exit_code == 3
+  expect run_command(command).exit_code == 3
   set_disk_fault(:ok)
 }
 
@@ -372,6 +372,22 @@ test "a copy of the account from an earlier attempt can't free the guest for a r
     _ = run_command(rival_command)
     expect owners().size == 1 or guest_in("guest").status is :reserved(_)
     expect_guest_in_one_place()
+  })
+}
+
+test "the account can't release a guest that its backup has absorbed" with scenarios {
+  with_example(() => {
+    write_file("backup/save.json", account_save)
+    merge_until_disk_fails(2 * syncs_per_write)
+    merge_until_disk_fails(2 * syncs_per_write, "merge guest backup --rules rules.json")
+    expect account_in("backup").progress.purchases.has("GPA.2002")
+
+    expect run_command(recover_command).exit_code == 1
+    expect run_command(rival_command).exit_code == 1
+
+    // The guest isn't stuck, since its own account can still take it.
+    expect run_command(merge_command).exit_code == 0
+    expect owners() == ["account"] and guest_in("guest").status is :absorbed(_)
   })
 }
 
