@@ -280,11 +280,12 @@ test "a backup of the account can't release a guest that the account has" with s
   })
 }
 
-// The accounts that have the guest's gem pouch. This goes by what they own, and not by their
-// records.
+// Whether the account has the guest's gem pouch. This goes by what it owns, and not by its records.
+fn has_guest(folder: Str) -> Bool { account_in(folder).progress.purchases.has("GPA.2002") }
+
 fn owners() -> List<Text> {
   folders: List<Text> = ["account", "eero"]
-  folders.filter(folder => account_in(folder).progress.purchases.has("GPA.2002"))
+  folders.filter(folder => has_guest(folder))
 }
 
 // What has to hold at any moment, even before recovery.
@@ -380,7 +381,7 @@ test "the account can't release a guest that its backup has absorbed" with scena
     write_file("backup/save.json", account_save)
     merge_until_disk_fails(2 * syncs_per_write)
     merge_until_disk_fails(2 * syncs_per_write, "merge guest backup --rules rules.json")
-    expect account_in("backup").progress.purchases.has("GPA.2002")
+    expect has_guest("backup")
 
     expect run_command(recover_command).exit_code == 1
     expect run_command(rival_command).exit_code == 1
@@ -388,6 +389,41 @@ test "the account can't release a guest that its backup has absorbed" with scena
     // The guest isn't stuck, since its own account can still take it.
     expect run_command(merge_command).exit_code == 0
     expect owners() == ["account"] and guest_in("guest").status is :absorbed(_)
+  })
+}
+
+// The run may need fewer writes than that, and then it finishes.
+fn run_until_write_fails(command: Str, good_writes: Int) {
+  set_disk_fault(:error_after(good_writes * syncs_per_write), optional: true)
+  _ = run_command(command)
+  set_disk_fault(:ok)
+}
+
+test "wherever merges into copies of an account stop, no copy frees a guest that another has"
+    with scenarios {
+  with_example(() => {
+    // The backup is from before the first attempt, or from after it.
+    write_file("backup/save.json", account_save)
+    run_until_write_fails(merge_command, each(0..=4))
+    if each(false, true) {
+      write_file("backup/save.json", saves.encode(:account(account_in("account"))))
+    }
+
+    copies = ["account", "backup"]
+    run_until_write_fails("merge guest {each(copies)} --rules rules.json", each(0..=6))
+
+    if copies.any(has_guest) {
+      for folder in copies {
+        if not has_guest(folder) { _ = run_command("recover guest {folder}") }
+      }
+
+      expect run_command(rival_command).exit_code == 1
+    }
+
+    // Nor is the guest stuck, or counted twice.
+    folder = each(copies)
+    expect run_command("merge guest {folder} --rules rules.json").exit_code == 0
+    expect account_in(folder).progress.balances["gems"].paid == 200
   })
 }
 

@@ -72,10 +72,12 @@ fn absorbing(
   combined
 }
 
+fn new_token() -> Text { "{uuid.v4(Random.bytes(16))}" }
+
 fn reserve(edit pair: Pair) {
   proved require pair.guest.status is :free
 
-  token = "{uuid.v4(Random.bytes(16))}"
+  token = new_token()
   var account = pair.account
   account.expecting[pair.guest.id] = token
   pair.save_account(account)
@@ -172,6 +174,14 @@ pub fn join(rules: Rules, edit pair: Pair) -> Outcome {
     is_unchanged(old pair.account, now)
       or (preview(rules, old pair.guest, old pair.account) returns previewed
         and identical(now, previewed.account))
+  }
+
+  // Any copy of the account that expects the guest's token can release it. So a commit is only made
+  // under a token that this run drew, which no earlier copy can have.
+  claim before Pair.save_account(saved, now) {
+    if not is_unchanged(saved.account, now) and saved.guest.status is :reserved(reservation) {
+      any new_token returned token { token == reservation.token }
+    }
   }
 
   outcome = preview(rules, pair.guest, pair.account)  // Any refusal comes before the first write.
