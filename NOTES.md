@@ -39,9 +39,12 @@ SPEC.md is a brief, so these were decided here. The owner may want otherwise.
 - A guest whose progress has changed since it was absorbed is refused, and both saves are left as
   they are for a person to sort out.
 - A copy of the account from before the merge, such as a backup, can't release the guest, since the
-  current copy may have it. It can absorb the guest, because it's the same account. A copy that was
-  taken between the first write and the commit can't be told from the real one, so give `recover` the
-  current folder.
+  current copy may have it. It can absorb the guest, because it's the same account. Once it has begun
+  to, no copy can release the guest, and if that merge is killed before its commit, only `merge` can
+  finish it.
+- A backup of the account is safe if it was taken under the folder's lock, or while no merge was
+  running. One that was taken between a merge's first write and its commit can't be told from the
+  real one, so give `recover` the current folder.
 - `merge` picks up after an interrupted merge into the same account, with no need for `recover`.
 - A command waits five seconds for a folder's lock, and then gives up.
 - A kill may leave a hidden temporary file in a folder. The next write there removes it.

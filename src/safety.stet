@@ -25,12 +25,17 @@ pub spec fn expects(account: Account, guest: Guest) -> Bool {
 }
 
 // A guest's progress never changes. It's only reserved for an account that expects it. Only that
-// account may release it, if it doesn't have its progress, or mark it as absorbed, if it does.
+// account may release it, if it doesn't have its progress, or mark it as absorbed, if it does. Its
+// token is only replaced by a copy of the account that couldn't have released it anyway.
 pub spec fn may_save_guest(was: Guest, now: Guest, account: Account) -> Bool {
   spec is_allowed = match now.status {
     :free => (was.status is :free or expects(account, was)) and not has_absorbed(account, was)
     :reserved(_) => belongs_to(now, account.id)
-      and if was.status is :free { expects(account, now) } else { now.status == was.status }
+      and if was.status is :free {
+        expects(account, now)
+      } else {
+        was.status is :reserved(_) and not expects(account, was)
+      }
     :absorbed(_) =>
       belongs_to(now, account.id) and (has_whole(account, was) or was.status is :absorbed(_))
   }

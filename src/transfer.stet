@@ -87,6 +87,17 @@ fn reserve(edit pair: Pair) {
   })
 }
 
+// Readies a guest for a copy of its account that doesn't know of it. Another copy may have
+// committed already, or may still expect the guest. So the reservation gets a token that no copy
+// expects, this one included, and from then on it can only be finished.
+fn forbid_release(edit pair: Pair) {
+  proved require belongs_to(pair.guest, pair.account.id), not expects(pair.account, pair.guest)
+
+  var guest = pair.guest
+  if edit guest.status is :reserved(reservation) { reservation.token = new_token() }
+  pair.save_guest(guest)
+}
+
 fn release(edit pair: Pair) {
   proved require pair.guest.status is :free
     or (belongs_to(pair.guest, pair.account.id) and expects(pair.account, pair.guest))
@@ -192,10 +203,12 @@ pub fn join(rules: Rules, edit pair: Pair) -> Outcome {
       release(edit pair)
       reserve(edit pair)
     }
-    :unrecorded => pair.save_guest(pair.guest)
+    :unrecorded => forbid_release(edit pair)
     :committed => {}
   }
 
+  prove belongs_to(pair.guest, pair.account.id) and pair.guest.id == (old pair.guest).id
+  prove identical(pair.guest.progress, old pair.guest.progress)
   commit(edit pair, outcome.account)
   outcome
 }
