@@ -103,6 +103,16 @@ test "the folders have to be a guest's and then an account's" with scenarios {
   })
 }
 
+test "a folder's name can be spelled in any of the usual ways" with scenarios {
+  with_example(() => {
+    (start, end) = (each("", "./"), each("", "/", "/.", "/./"))
+    folders = "{start}guest{end} {start}account{end}"
+    heading = "Guest vieras-7 has joined account aino.\n"
+    expect run_command("merge {folders} --rules rules.json")
+      == CommandResult { stdout: heading + explanation }
+  })
+}
+
 test "rules that are incomplete or misspelled are refused" with scenarios {
   with_example(() => {
     write_file("rules.json", `{}`)
