@@ -74,7 +74,7 @@ fn SaveFile.replace(edit self, save: Save) {
 // The folder is locked, and not save.json, since each write puts a new file at that name. The
 // kernel releases the lock if the program is killed.
 fn lock(folder: Path) -> io.Lock {
-  io.lock("{folder}/", lock_wait) catch io.Error { reason: :busy, .. } {
+  io.Folder.open_to_edit(folder).lock(lock_wait) catch io.Error { reason: :busy, .. } {
     fail InUse { folder: folder.display() }
   }
 }

@@ -13,7 +13,14 @@ import ./transfer
 // Every write goes through the two methods that require it to be safe (src/safety.stet). None
 // follows a write that failed, after which the disk may not hold what the Pair does.
 claim never uses files except [files.read, folders.lock, Pair.save_guest, Pair.save_account]
-claim never uses files except [files.read, io.lock, folders.SaveFile.replace]
+
+claim never uses files except [
+  files.read,
+  io.Folder.open_to_edit,
+  io.Folder.lock,
+  folders.SaveFile.replace,
+]
+
 claim before folders.SaveFile.replace(_, _) { folders.SaveFile.replace never failed }
 
 // Absorbs a guest's game into an existing player's save.
