@@ -18,3 +18,11 @@ grep -qF 'is in use' errors
 cmp previewed.json account/save.json
 test "$(stat -c %a account/save.json)" = 600
 "$PROGRAM" show guest | grep -qF 'absorbed by account aino'
+
+# A save.json that's a named pipe is refused at once, and doesn't keep the folders locked.
+mkdir piped
+mkfifo piped/save.json
+code=0
+timeout 10 "$PROGRAM" recover guest piped 2> errors || code=$?
+test "$code" = 2
+grep -qF "piped/save.json" errors
