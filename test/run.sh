@@ -19,10 +19,16 @@ cmp previewed.json account/save.json
 test "$(stat -c %a account/save.json)" = 600
 "$PROGRAM" show guest | grep -qF 'absorbed by account aino'
 
-# A save.json that's a named pipe is refused at once, and doesn't keep the folders locked.
-mkdir piped
-mkfifo piped/save.json
-code=0
-timeout 10 "$PROGRAM" recover guest piped 2> errors || code=$?
-test "$code" = 2
-grep -qF "piped/save.json" errors
+# Only a plain file is a save. Anything else is refused at once, and doesn't keep a folder locked.
+mkdir -p pipe link folder/save.json
+mkfifo pipe/save.json link/pipe
+ln -s pipe link/save.json
+for odd in pipe link folder; do
+  for command in "show $odd" "recover $odd account" "merge guest $odd --rules rules.json"; do
+    echo "$command"
+    code=0
+    timeout 10 "$PROGRAM" $command 2> errors || code=$?
+    test "$code" = 2
+    grep -qF "$odd/save.json" errors
+  done
+done
