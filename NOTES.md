@@ -47,5 +47,6 @@ SPEC.md is a brief, so these were decided here. The owner may want otherwise.
   real one, so give `recover` the current folder.
 - `merge` picks up after an interrupted merge into the same account, with no need for `recover`.
 - A command waits five seconds for a folder's lock, and then gives up.
+- A `save.json` has to be a regular file, or a link to one in the same folder.
 - A kill may leave a hidden temporary file in a folder. The next write there removes it.
 - An amount has to fit in 63 bits, and a save in 1 GiB. A merge that would exceed either is refused.

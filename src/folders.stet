@@ -45,6 +45,12 @@ fn load(folder: Path) -> (Save, SaveFile) {
   }
 
   path: Path = "{folder}/save.json"
+
+  // Reading a pipe could wait for ever, with the folders locked.
+  if io.stat(path) is some(stat) and stat.kind is not :file {
+    fail BadFile { path: path.display(), reason: "it isn't a regular file" }
+  }
+
   contents = io.read(path)
   save = saves.decode(contents) catch e { fail BadFile { path: path.display(), reason: "{e}" } }
   (save, SaveFile { path, seen: Snapshot { bytes: contents } })
