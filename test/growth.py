@@ -19,7 +19,61 @@ def rewards_of_an_item_each(names):
     }
 
 
-SHAPES = [rewards_of_an_item_each]
+def one_reward_of_many_items(names):
+    progress = {"rewards": ["chest"], "balances": {name: {"earned": 1} for name in names}}
+    return progress, progress, {
+        "currencies": dict.fromkeys(names, "sum"),
+        "rewards": {"chest": dict.fromkeys(names, 1)},
+    }
+
+
+def rewards_of_the_guest_alone(names):
+    return {"rewards": [f"other {name}" for name in names]}, {"rewards": names}, {}
+
+
+def refunds_of_an_item_each(names):
+    account = {"purchases": {f"first {name}": name for name in names}}
+    guest = {"purchases": {f"second {name}": name for name in names}}
+    return account, guest, {
+        "currencies": dict.fromkeys(names, "sum"),
+        "purchases": {name: {"kind": "permanent", "refund": {name: 1}} for name in names},
+    }
+
+
+def receipts_for_one_refund_of_many_items(names):
+    account = {"purchases": {f"first {name}": "pack" for name in names}}
+    guest = {"purchases": {f"second {name}": "pack" for name in names}}
+    return account, guest, {
+        "currencies": dict.fromkeys(names, "sum"),
+        "purchases": {"pack": {"kind": "permanent", "refund": dict.fromkeys(names, 1)}},
+    }
+
+
+def shared_receipts(names):
+    progress = {"purchases": {name: name for name in names}}
+    return progress, progress, {}
+
+
+def levels_of_a_statistic_each(names):
+    progress = {"levels": {name: {"completed": True, "stats": {name: 1}} for name in names}}
+    return progress, progress, {"levels": dict.fromkeys(names, "sum")}
+
+
+def one_level_of_many_statistics(names):
+    progress = {"levels": {"forest": {"completed": True, "stats": dict.fromkeys(names, 1)}}}
+    return progress, progress, {"levels": dict.fromkeys(names, "sum")}
+
+
+SHAPES = [
+    rewards_of_an_item_each,
+    one_reward_of_many_items,
+    rewards_of_the_guest_alone,
+    refunds_of_an_item_each,
+    receipts_for_one_refund_of_many_items,
+    shared_receipts,
+    levels_of_a_statistic_each,
+    one_level_of_many_statistics,
+]
 
 
 def write(path, value):
