@@ -68,13 +68,41 @@ fn settle(
   }
 }
 
-fn total(bundles: Map<Text, Bundle>, name: Str) -> Amount {
-  claim succeeds == fits(worth(bundles, name))
-  claim if succeeds { result == worth(bundles, name) }
+spec fn amount_of(bundle: Bundle, name: Str) -> Int { bundle.get(name) else 0 }
 
-  var sum: Amount = 0
-  for _, bundle in bundles { sum = add(name, sum, bundle.get(name) else 0) }
-  sum
+fn add_bundle(edit sums: Bundle, bundle: Bundle) {
+  claim succeeds == every name: Text { fits(amount_of(old sums, name) + amount_of(bundle, name)) }
+  claim if succeeds {
+    every name: Text {
+      sums.has(name) == ((old sums).has(name) or bundle.has(name))
+        and amount_of(sums, name) == amount_of(old sums, name) + amount_of(bundle, name)
+    }
+  }
+
+  for name, amount in bundle { sums[name] = add(name, sums.get(name) else 0, amount) }
+}
+
+// Returns all that the bundles give together.
+fn total(bundles: Map<Text, Bundle>) -> Bundle {
+  claim succeeds == every name: Text { fits(worth(bundles, name)) }
+  claim if succeeds {
+    every name: Text {
+      result.has(name) == gives(bundles, name) and amount_of(result, name) == worth(bundles, name)
+    }
+  }
+
+  var sums: Bundle = Map()
+  all = bundles.values()
+  for at, bundle in all {
+    invariant every name: Text {
+      sums.has(name) == all[..at].any(done => done.has(name))
+        and amount_of(sums, name) == all[..at].sum(done => done.get(name) else 0)
+    }
+
+    add_bundle(edit sums, bundle)
+  }
+
+  sums
 }
 
 pub spec fn has_reward_rules(rules: Rules, account: Set<Text>, guest: Set<Text>) -> Bool {
@@ -101,24 +129,6 @@ pub fn duplicates(rules: Rules, account: Set<Text>, guest: Set<Text>) -> Map<Tex
   }
 
   found
-}
-
-fn add_given(edit names: Set<Text>, bundles: Map<Text, Bundle>) {
-  claim every name: Text {
-    names.has(name) == ((old names).has(name) or gives(bundles, name))
-  }
-
-  for _, bundle in bundles {
-    invariant every name in names { (old names).has(name) or gives(bundles, name) }
-    invariant every name in old names { names.has(name) }
-    invariant every key, done in bundles {
-      if not _rest.has(key) {
-        every name, _ in done { names.has(name) }
-      }
-    }
-
-    names.extend(bundle.keys())
-  }
 }
 
 pub spec fn is_involved(
@@ -149,6 +159,24 @@ pub spec fn can_combine(
   }
 }
 
+fn names_in(
+  account: Map<Text, Balance>,
+  guest: Map<Text, Balance>,
+  duplicated: Bundle,
+  refunded: Bundle,
+) -> Set<Text> {
+  claim every name: Text {
+    result.has(name)
+      == (account.has(name) or guest.has(name) or duplicated.has(name) or refunded.has(name))
+  }
+
+  var names = Set.of(account.keys())
+  names.extend(guest.keys())
+  names.extend(duplicated.keys())
+  names.extend(refunded.keys())
+  names
+}
+
 // Settles each currency or item that either save holds, or that a duplicate or a refund gives.
 pub fn combine(
   rules: Rules,
@@ -175,10 +203,12 @@ pub fn combine(
     }
   }
 
-  var names = Set.of(account.keys())
-  names.extend(guest.keys())
-  add_given(edit names, duplicates)
-  add_given(edit names, refunds)
+  duplicated = total(duplicates)
+  refunded = total(refunds)
+  names = names_in(account, guest, duplicated, refunded)
+  prove every name: Text {
+    names.has(name) == is_involved(account, guest, duplicates, refunds, name)
+  }
 
   var lines = Map<Text, Settlement>()
   for name in names {
@@ -187,8 +217,8 @@ pub fn combine(
       rules.currencies.get(name) else fail Conflict.no_rule("currencies", name),
       account.get(name) else Balance {},
       guest.get(name) else Balance {},
-      total(duplicates, name),
-      total(refunds, name),
+      duplicated.get(name) else 0,
+      refunded.get(name) else 0,
     )
   }
 

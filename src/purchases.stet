@@ -131,7 +131,7 @@ pub fn refunds(
       }
     }
 
-    if not owned.has(product) or restored.has(product) { continue }
+    if not owned.has(product) or restored.has(product) or due.has(product) { continue }
     match rules.purchases.get(product) else fail Conflict.no_rule("purchases", product) {
       :permanent(permanent) => due[product] = permanent.refund
       :consumable => {}
