@@ -49,6 +49,17 @@ fn run(command: Command) -> Text {
   claim (fails WriteFailed) == has_write_failed()
   claim succeeds or fails WriteFailed or folders.SaveFile.replace never called
 
+  // Only opening the files or the transfer itself can stop a command. It has no refusals of its
+  // own.
+  claim if fails {
+    folders.read_rules failed _
+      or folders.read_save failed _
+      or Pair.open failed _
+      or transfer.preview failed _
+      or transfer.join failed _
+      or transfer.recover failed _
+  }
+
   // What's printed is the explanation of what this run worked out or did.
   claim if succeeds {
     match command {
@@ -95,8 +106,13 @@ fn main() -> u8 {
 
   // Apart from --help, 0 means that the command was carried out and its output was printed.
   claim if result == 0 {
-    cli.read failed _ or any run returned output { io.write_stdout(output.bytes) returned _ }
+    (any cli.read failed e { e.reason is :help })
+      or any run returned output { io.write_stdout(output.bytes) returned _ }
   }
+
+  // A valid command line is always run, and a command that was carried out is never called refused.
+  claim cli.read failed _ or run called
+  claim if run returned _ { result == 0 or result == 4 }
 
   command = cli.read<Command>("savemerge") catch e { return cli.report(e) }
   output = run(command) catch e {

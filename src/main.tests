@@ -103,6 +103,15 @@ test "the folders have to be a guest's and then an account's" with scenarios {
   })
 }
 
+test "a wrong command line exits with 2, and changes nothing" with scenarios {
+  with_example(() => {
+    wrong = run_command(each("", "join guest account", "merge guest account", "recover guest"))
+    expect wrong.exit_code == 2 and wrong.stdout == "" and wrong.stderr.contains("--help")
+    expect run_command("{merge_command} --help").exit_code == 0
+    expect_saves_untouched()
+  })
+}
+
 test "a folder's name can be spelled in any of the usual ways" with scenarios {
   with_example(() => {
     (start, end) = (each("", "./"), each("", "/", "/.", "/./"))
