@@ -9,10 +9,28 @@ SPEC.md is a brief, so these were decided here. The owner may want otherwise.
    zero by another name.
 2. **What about a copy of the guest's folder?** The folders are the only record, so a copy that was
    made before the merge looks like another free guest to a *different* account. Stopping that
-   would take a server. The account that absorbed the original refuses the copy.
+   would take a server. The account that absorbed the original refuses the copy. It also works the
+   other way: once an old copy has been merged, the real guest is refused, with whatever it has bought
+   since. And `recover` with an old copy leaves the real guest reserved until it's merged.
 3. **One receipt is in both saves,** as after "restore purchases". It's kept once, but the paid
    balances are still added in full, since taking any back could lose something that was paid for.
-4. **No save format was given,** so README.md defines one, and says what the game has to do.
+   So if both saves were credited for one pouch of 80 gems, the player gets 160. To count it once,
+   the rules would have to say what each product gives.
+4. **No save format was given,** so README.md defines one, and says what the game has to do. If the
+   game drops an account's `absorbed` field, that looks like a restored backup, and the guest can be
+   added to it a second time.
+5. **A copy of the account that's taken in the middle of a merge,** by a program that ignores the
+   lock, can't be told from the real one. If that merge is killed after its commit and `recover` is
+   given the copy, it frees a guest that the real account has. To stop that, a reservation could be
+   tied to one folder, but then a folder that had been moved couldn't release its guest.
+6. **If the account's folder is lost while the guest is reserved,** nothing can release the guest,
+   since the account may have committed. It can only be merged into a save with that account's id.
+   A forced release would free it, at the risk of its being in two accounts.
+7. **A player who bought a permanent product in each save, and then restored one receipt into the
+   other save,** paid twice and gets no refund, since the saves share a receipt. Refunds could go by
+   the receipts that are new to the account instead.
+8. **A statistic from a level that wasn't completed counts like any other.** If the game records the
+   seconds of a failed try, 4 beats a winning 95 under `lowest`. A completed level's could win instead.
 
 ## Rules that must always hold
 1. My guest game goes into one account at most, and only once, wherever the program is killed.
@@ -21,7 +39,8 @@ SPEC.md is a brief, so these were decided here. The owner may want otherwise.
 4. A one-time reward that I earned in both saves counts once.
 5. None of my balances goes below zero.
 6. After a kill, recovery leaves my guest game either wholly in the account, or free to play as it
-   was, whatever other guests have done with that account meanwhile.
+   was, whatever other guests have done with that account meanwhile. (Where a save has been copied
+   or lost, see the questions above and the rule on backups below.)
 7. The preview changes nothing, and the explanation that I get is what really happened. A later
    merge doesn't change it.
 8. My merge or recovery is only refused for a reason that README.md or this page gives, and then
@@ -42,9 +61,8 @@ SPEC.md is a brief, so these were decided here. The owner may want otherwise.
   current copy may have it. It can absorb the guest, because it's the same account. Once it has begun
   to, no copy can release the guest, and if that merge is killed before its commit, only `merge` can
   finish it.
-- A backup of the account is safe if it was taken under the folder's lock, or while no merge was
-  running. One that was taken between a merge's first write and its commit can't be told from the
-  real one, so give `recover` the current folder.
+- A guest that wasn't yet reserved when its merge was killed is free to join another account. The
+  first account then keeps its note in `expecting`, which has no effect.
 - `merge` picks up after an interrupted merge into the same account, with no need for `recover`.
 - A command waits five seconds for a folder's lock, and then gives up.
 - A `save.json` has to be a regular file, or a link to one in the same folder.

@@ -90,11 +90,13 @@ src/main.stet):
 - **A valid merge is accepted,** and only a write that fails can stop it. It's refused only if the
   guest is another account's, is a copy of an absorbed one or has changed since it was absorbed, a
   rule that's needed is missing, a receipt is for two products, or a total or the save is too large.
-- **Recovery accepts whatever a kill has left** of this account's guest, and only a write that fails
-  can stop it. It leaves the guest absorbed if the account has it, and otherwise free, and says
-  which. It never changes the account's progress or its explanations.
-- Exit codes 1 and 2 mean that no save was written, and 3 that a write failed. 0 means that the
-  command was carried out and its output was printed.
+- **Recovery accepts whatever a kill has left** of this account's guest, if no save has been copied,
+  and only a write that fails can stop it. It leaves the guest absorbed if the account has it, and
+  otherwise free, and says which. It never changes the account's progress or its explanations.
+- A reserved guest is only committed under a token that the same run drew.
+- Exit codes 1 and 2 mean that no save was written, and 3 that a write failed. Apart from `--help`,
+  0 means that the command was carried out and its output was printed. A command that was carried out
+  exits with 0 or 4.
 - Both saves are read after their locks are taken, and each is written back to the file that it came
   from. No write follows one that failed.
 - No index, sum or lookup in savemerge's own code can crash it. Running out of memory can.
@@ -107,10 +109,11 @@ are printed. So these are only tested:
   at each write, sync and rename.
 - That a save reads back as it was written, that valid files are read and damaged ones refused, and
   that each command uses the folders and rules that it was given.
-- That each attempt at a merge has a new token, so that an older copy of the account can't release
-  the guest.
+- That each token that's drawn is new, and that a copy of the account from before or between
+  attempts can't release a guest that another copy has.
 - Putting the saved explanation into words, and the messages.
-- Size. Saves with 100,000 levels, purchases and rewards each merge in about a second.
+- Size. Saves with 100,000 levels, purchases and rewards each merge in about a second, and the time
+  grows in step with the files, for each of the shapes in test/growth.py.
 
 Checked on every run: a save has no negative amount and no unknown or repeated field, and hasn't
 been changed since it was read by a program that ignores the lock.
