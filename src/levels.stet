@@ -14,7 +14,8 @@ pub spec fn is_kept_by(rule: StatRule, kept: Int, in_account: Int, in_guest: Int
   }
 }
 
-// A statistic that both saves have follows its rule, and one that only one has is kept.
+// A statistic that only one save has is kept. One that both have follows its rule, except that a
+// win beats a failed try under `highest` and `lowest`.
 pub spec fn is_stat_combined(
   rules: Rules,
   combined: Int?,
@@ -25,7 +26,11 @@ pub spec fn is_stat_combined(
   if account.stats.get(stat) is some(in_account) and guest.stats.get(stat) is some(in_guest) {
     rules.levels.get(stat) is some(rule)
       and combined is some(kept)
-      and is_kept_by(rule, kept, in_account, in_guest)
+      and if rule is :sum or account.completed == guest.completed {
+        is_kept_by(rule, kept, in_account, in_guest)
+      } else {
+        kept == if account.completed { in_account } else { in_guest }
+      }
   } else {
     combined == (account.stats.get(stat) else guest.stats.get(stat))
   }
@@ -49,6 +54,30 @@ pub spec fn are_combined(
       combined.get(name) is some(level) and is_combined(rules, level, in_account, in_guest)
     } else {
       identical(combined.get(name), account.get(name) else guest.get(name))
+    }
+  }
+}
+
+// The value that a save has for a statistic, if it has completed the level.
+pub spec fn winning_result(levels: Map<Text, Level>, name: Str, stat: Str) -> Int? {
+  if levels.get(name) is some(level) and level.completed { level.stats.get(stat) } else { none }
+}
+
+// A result from a completed level is kept, or gives way to the other save's winning result. Only a
+// total can take anything from a failed try.
+pub spec fn keeps_wins(
+  rules: Rules,
+  combined: Map<Text, Level>,
+  account: Map<Text, Level>,
+  guest: Map<Text, Level>,
+) -> Bool {
+  every name: Text, stat: Text {
+    spec in_account = winning_result(account, name, stat)
+    spec in_guest = winning_result(guest, name, stat)
+    spec kept = winning_result(combined, name, stat)
+    if (in_account is not none or in_guest is not none)
+        and rules.levels.get(stat) is not some(:sum) {
+      kept is not none and (kept == in_account or kept == in_guest)
     }
   }
 }
@@ -116,6 +145,7 @@ pub fn combine(
   }
 
   claim if succeeds { are_combined(rules, result, account, guest) }
+  claim if succeeds { keeps_wins(rules, result, account, guest) }
 
   var combined = account
   for name, in_guest in guest {

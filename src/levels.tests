@@ -27,6 +27,10 @@ test "a statistic in both saves needs a rule, and has to fit" {
   hinted = one_level(true, [("hints", 1)])
   expect combine(game, hinted, hinted) fails Conflict.no_rule("levels", "hints")
 
+  tried = one_level(false, [("hints", 2)])
+  expect combine(game, hinted, tried) fails Conflict.no_rule("levels", "hints")
+  expect combine(game, tried, hinted) fails Conflict.no_rule("levels", "hints")
+
   endless = one_level(true, [("attempts", Int.max_value())])
   expect combine(game, endless, endless) fails Conflict.too_large("attempts")
 }

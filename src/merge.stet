@@ -161,6 +161,7 @@ pub spec fn is_fair(
 ) -> Bool {
   loses_nothing(combined, account, guest)
     and levels.are_combined(rules, combined.levels, account.levels, guest.levels)
+    and levels.keeps_wins(rules, combined.levels, account.levels, guest.levels)
     and finds_duplicates(rules, combined, report, account, guest)
     and settles_balances(rules, combined, report, account, guest)
     and pays_refunds(rules, combined, report, account, guest)

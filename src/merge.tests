@@ -12,7 +12,7 @@ type Stage = forest | lake
 
 type Step =
   | win(Stage, stars: u8)
-  | lose(Stage)
+  | lose(Stage, stars: u8)
   | collect(Reward)
   | earn(u8)
   | spend(u16)
@@ -35,7 +35,8 @@ fn game() -> Rules {
 
 // What one person did across both games. The Set is what makes a reward count once.
 data Ledger {
-  best_stars: Map<Text, Int> = Map(),
+  best_win: Map<Text, Int> = Map(),
+  best_failed_try: Map<Text, Int> = Map(),
   rewards: Set<Reward> = Set(),
   earned: Int = 0,
   spent: Int = 0,
@@ -43,17 +44,26 @@ data Ledger {
   receipts: Int = 0,
 }
 
+fn keep_best(edit best: Map<Text, Int>, name: Str, stars: Int) {
+  best[name] = max(best.get(name) else 0, stars)
+}
+
+// A save has the stars of a level's best win, and until there is one, of its best failed try.
 fn play(steps: [Step], edit ledger: Ledger) -> Progress {
   var played = Progress {}, coins = Balance {}
   for step in steps {
     match step {
       :win(stage, stars) => {
         edit level = played.levels.get_or_insert(stage.name, Level { completed: true })
-        level.completed = true
-        level.stats["stars"] = max(level.stats.get("stars") else 0, Int(stars))
-        ledger.best_stars[stage.name] = max(ledger.best_stars.get(stage.name) else 0, Int(stars))
+        if not level.completed { level = Level { completed: true } }
+        keep_best(edit level.stats, "stars", stars)
+        keep_best(edit ledger.best_win, stage.name, stars)
       }
-      :lose(stage) => _ = played.levels.get_or_insert(stage.name, Level { completed: false })
+      :lose(stage, stars) => {
+        edit level = played.levels.get_or_insert(stage.name, Level { completed: false })
+        if not level.completed { keep_best(edit level.stats, "stars", stars) }
+        keep_best(edit ledger.best_failed_try, stage.name, stars)
+      }
       :collect(reward) => if not played.rewards.has(reward.name) {
         played.rewards.add(reward.name)
         coins.earned += reward.coins
@@ -100,9 +110,10 @@ test "a merge gives what one person would have had" (as_account: List<Step>, as_
   expect merged.progress.rewards == Set.of(ledger.rewards.keys().map(reward => "{reward.name}"))
 
   for name, level in merged.progress.levels {
-    expect level.completed == ledger.best_stars.has(name)
-    expect level.stats.get("stars") == ledger.best_stars.get(name)
+    expect level.completed == ledger.best_win.has(name)
+    expect level.stats.get("stars")
+      == (ledger.best_win.get(name) else ledger.best_failed_try.get(name))
   }
 
-  for name, _ in ledger.best_stars { expect merged.progress.levels.has(name) }
+  for name, _ in ledger.best_win { expect merged.progress.levels.has(name) }
 }
