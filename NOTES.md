@@ -29,13 +29,12 @@ SPEC.md is a brief, so these were decided here. The owner may want otherwise.
 7. **A player who bought a permanent product in each save, and then restored one receipt into the
    other save,** paid twice and gets no refund, since the saves share a receipt. Refunds could go by
    the receipts that are new to the account instead.
-8. **A statistic from a level that wasn't completed counts like any other.** If the game records the
-   seconds of a failed try, 4 beats a winning 95 under `lowest`. A completed level's could win instead.
 
 ## Rules that must always hold
 1. My guest game goes into one account at most, and only once, wherever the program is killed.
 2. I never lose anything that I paid for, and I get just the refunds that I'm due.
-3. A level that I completed in either save stays completed.
+3. A level that I completed in either save stays completed. A try that failed never replaces my best
+   result from a run that I completed in the other save.
 4. A one-time reward that I earned in both saves counts once.
 5. None of my balances goes below zero.
 6. After a kill, recovery leaves my guest game either wholly in the account, or free to play as it

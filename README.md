@@ -47,7 +47,7 @@ See [example/rules.json](example/rules.json).
 
 | Section | For each | The rule |
 |-|-|-|
-| `levels` | statistic | Keep the `highest`, the `lowest` or the `sum`. |
+| `levels` | statistic | Keep the `highest`, the `lowest` or the `sum`. If just one save completed the level, `highest` and `lowest` keep that save's value. |
 | `purchases` | product | `consumable`, or `permanent` with a `refund` for a player who paid in both saves. |
 | `currencies` | currency or item | Keep the `sum` or the `highest` of the earned parts. Paid parts are always added. |
 | `rewards` | one-time reward | What it gives. If both saves have it, one copy comes out of the earned sum, down to zero. The rest is forgiven. |
@@ -79,6 +79,8 @@ Proved of the combined save (src/merge.stet):
   zero.
 - **Just the refunds that are due are paid.** Each paid balance is exactly what the two saves had
   paid for, plus those refunds.
+- **A failed try never replaces a result from a level that the other save completed.** It only adds
+  to a `sum`.
 - Each level's statistics follow their rules, and no level, receipt or reward is made up.
 - **The explanation that's saved is true.** It has each of the guest's levels and receipts, each new
   or duplicate reward, each refund and each balance, with the values from before and after.

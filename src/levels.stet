@@ -97,11 +97,16 @@ pub spec fn can_combine(rules: Rules, account: Map<Text, Level>, guest: Map<Text
   }
 }
 
-fn combine_stat(rules: Rules, stat: Str, in_account: Int, in_guest: Int) -> Int {
+fn combine_stat(rules: Rules, stat: Str, account: Level, guest: Level) -> Int {
+  require account.stats.has(stat), guest.stats.has(stat)
+
+  (in_account, in_guest) = (account.stats[stat], guest.stats[stat])
   match rules.levels.get(stat) else fail Conflict.no_rule("levels", stat) {
+    :sum => add(stat, in_account, in_guest)
+    :highest | :lowest if account.completed and not guest.completed => in_account
+    :highest | :lowest if guest.completed and not account.completed => in_guest
     :highest => max(in_account, in_guest)
     :lowest => min(in_account, in_guest)
-    :sum => add(stat, in_account, in_guest)
   }
 }
 
@@ -120,8 +125,8 @@ fn combine_level(rules: Rules, account: Level, guest: Level) -> Level {
       }
     }
 
-    stats[stat] = if account.stats.get(stat) is some(in_account) {
-      combine_stat(rules, stat, in_account, in_guest)
+    stats[stat] = if account.stats.has(stat) {
+      combine_stat(rules, stat, account, guest)
     } else {
       in_guest
     }

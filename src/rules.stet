@@ -2,7 +2,8 @@
 import json { Json }
 import ./progress { Bundle }
 
-// Which value a level keeps when both saves have recorded the same statistic.
+// Which value a level keeps when both saves have recorded the same statistic. If just one of them
+// completed the level, `highest` and `lowest` keep that one's.
 pub type StatRule = highest | lowest | sum
 
 // A permanent product is only of use once, so a player who has bought it in both saves gets a
