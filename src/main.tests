@@ -717,3 +717,74 @@ test "a level that both or neither completed follows the rules alone" with scena
     expect run_command(preview_command) == CommandResult { stdout: expected }
   })
 }
+
+test "a second purchase is refunded though the first was restored, and only once" with scenarios {
+  account = `{"purchases": {"A1": "no_ads"}, "balances": {"gems": {"paid": 20}}}`
+  guest = `{"purchases": {"G1": "no_ads", "A1": "no_ads"}}`
+  with_progress(account, guest, () => {
+    refunded = """
+      Guest g1 has joined account aino.
+      Levels: nothing to add
+      Purchases
+        no_ads: added, with receipt G1
+        no_ads: already in the account, with receipt A1
+        no_ads: paid for in both saves, so you get 100 gems
+      One-time rewards: nothing to add
+      Balances
+        gems: 120
+          paid: 20 in the account + 0 as a guest + 100 refunded = 120
+
+      """
+    expect run_command(merge_command) == CommandResult { stdout: refunded }
+
+    write_file(
+      "second/save.json",
+      `{"kind": "guest", "id": "g2", "progress": {"purchases": {"A1": "no_ads", "G1": "no_ads"}}}`,
+    )
+    not_again = """
+      Guest g2 has joined account aino.
+      Levels: nothing to add
+      Purchases
+        no_ads: already in the account, with receipt A1
+        no_ads: already in the account, with receipt G1
+      One-time rewards: nothing to add
+      Balances
+        gems: 120
+          paid: 120 in the account + 0 as a guest = 120
+
+      """
+    expect run_command("merge second account --rules rules.json")
+      == CommandResult { stdout: not_again }
+  })
+}
+
+test "two new receipts beside a restored one earn one refund" with scenarios {
+  account = `{"purchases": {"A1": "no_ads"}}`
+  guest = `{"purchases": {"A1": "no_ads", "G1": "no_ads", "G2": "no_ads"}}`
+  with_progress(account, guest, () => {
+    expected = """
+      Preview of guest g1 joining account aino. Nothing has been changed.
+      Levels: nothing to add
+      Purchases
+        no_ads: added, with receipt G1
+        no_ads: added, with receipt G2
+        no_ads: already in the account, with receipt A1
+        no_ads: paid for in both saves, so you get 100 gems
+      One-time rewards: nothing to add
+      Balances
+        gems: 100
+          paid: 0 in the account + 0 as a guest + 100 refunded = 100
+
+      """
+    expect run_command(preview_command) == CommandResult { stdout: expected }
+  })
+}
+
+test "a product that was bought again needs a rule, though a receipt was restored" with scenarios {
+  account = `{"purchases": {"A1": "sled"}}`
+  guest = `{"purchases": {"A1": "sled", "G1": "sled"}}`
+  with_progress(account, guest, () => {
+    no_rule = "savemerge: the rules for purchases don't cover sled\n"
+    expect run_command(merge_command) == CommandResult { exit_code: 1, stderr: no_rule }
+  })
+}
