@@ -95,15 +95,31 @@ fn play(steps: [Step], edit ledger: Ledger) -> Progress {
   played
 }
 
-test "a merge gives what one person would have had" (as_account: List<Step>, as_guest: List<Step>) {
+// The store restores a permanent product's receipts, and the game credits nothing for them.
+fn restore(from: Progress, edit into: Progress) {
+  for receipt, product in from.purchases {
+    if product == "no_ads" { into.purchases[receipt] = product }
+  }
+}
+
+test "a merge gives what one person would have had" (
+  as_account: List<Step>,
+  as_guest: List<Step>,
+  restores_into_guest: Bool,
+  restores_into_account: Bool,
+) {
   var ledger = Ledger {}
-  account = play(as_account, edit ledger)
-  guest = play(as_guest, edit ledger)
+  var account = play(as_account, edit ledger)
+  var guest = play(as_guest, edit ledger)
+  if restores_into_guest { restore(account, edit guest) }
+  if restores_into_account { restore(guest, edit account) }
   merged = combine(game(), account, guest)
 
   fair_share = ledger.earned + ledger.rewards.keys().sum(reward => reward.coins) - ledger.spent
   paid_twice = as_account.has(:buy_no_ads) and as_guest.has(:buy_no_ads)
-  paid = ledger.paid + if paid_twice { refund } else { 0 }
+
+  // A receipt that the account already holds earns no refund.
+  paid = ledger.paid + if paid_twice and not restores_into_account { refund } else { 0 }
   expect merged.progress.balances["coins"] == Balance { earned: max(fair_share, 0), paid }
   expect merged.report.balances["coins"].forgiven == max(-fair_share, 0)
   expect merged.progress.purchases.size == ledger.receipts

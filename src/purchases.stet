@@ -15,8 +15,11 @@ pub spec fn is_restored(account: Map<Text, Text>, guest: Map<Text, Text>, produc
   any receipt, bought in guest { bought == product and account.has(receipt) }
 }
 
+// The account has a receipt for the product, and the guest brings one that the account doesn't
+// have.
 pub spec fn is_paid_twice(account: Map<Text, Text>, guest: Map<Text, Text>, product: Str) -> Bool {
-  owns(account, product) and owns(guest, product) and not is_restored(account, guest, product)
+  owns(account, product)
+    and any receipt, bought in guest { bought == product and not account.has(receipt) }
 }
 
 // Each permanent product that was paid for twice has the refund in the rules, and nothing else has
@@ -139,4 +142,32 @@ pub fn refunds(
   }
 
   due
+}
+
+// Restoring one of the account's receipts into the guest game neither earns a refund nor costs one.
+pub proof fn restoring_changes_no_refund(
+  rules: Rules,
+  account: Map<Text, Text>,
+  guest: Map<Text, Text>,
+  restored: Map<Text, Text>,
+) {
+  require every receipt: Text {
+    account.has(receipt) or restored.get(receipt) == guest.get(receipt)
+  }
+
+  claim if refunds(rules, account, guest) returns due {
+    refunds(rules, account, restored) returns still_due
+      and every product: Text { still_due.get(product) == due.get(product) }
+  }
+}
+
+// Once a guest's receipts are in the account, they earn nothing in a later merge.
+pub proof fn no_receipt_is_refunded_again(
+  rules: Rules,
+  account: Map<Text, Text>,
+  guest: Map<Text, Text>,
+) {
+  require has_all(account, guest)
+
+  claim refunds(rules, account, guest) returns due and every product: Text { not due.has(product) }
 }
