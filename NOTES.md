@@ -26,13 +26,11 @@ SPEC.md is a brief, so these were decided here. The owner may want otherwise.
 6. **If the account's folder is lost while the guest is reserved,** nothing can release the guest,
    since the account may have committed. It can only be merged into a save with that account's id.
    A forced release would free it, at the risk of its being in two accounts.
-7. **A player who bought a permanent product in each save, and then restored one receipt into the
-   other save,** paid twice and gets no refund, since the saves share a receipt. Refunds could go by
-   the receipts that are new to the account instead.
 
 ## Rules that must always hold
 1. My guest game goes into one account at most, and only once, wherever the program is killed.
-2. I never lose anything that I paid for, and I get just the refunds that I'm due.
+2. I never lose anything that I paid for, and I get just the refunds that I'm due. A receipt that my
+   account already holds never earns one.
 3. A level that I completed in either save stays completed. A try that failed never replaces my best
    result from a run that I completed in the other save.
 4. A one-time reward that I earned in both saves counts once.
@@ -46,12 +44,12 @@ SPEC.md is a brief, so these were decided here. The owner may want otherwise.
    nothing is changed.
 
 ## Other rules
-- A rule that's needed and missing refuses the merge. Every currency or item needs one. A statistic,
-  a product or a reward needs one only if both saves have it.
+- A rule that's needed and missing refuses the merge. Every currency or item needs one. A reward
+  needs one only if both saves have it, and so does a statistic, whoever completed the level. A
+  product needs one only if the account has it and the guest brings a new receipt for it.
 - A duplicate reward is worth what the rules say today, whatever it gave when it was collected.
 - Nothing is taken back from a currency whose rule is `highest`, since only one save's balance is kept.
-- A refund counts as paid for. There's one for each product in a merge, and none if the saves share a
-  receipt for that product. Both receipts are kept.
+- A refund counts as paid for. Both receipts are kept.
 - A receipt that's for a different product in each save refuses the merge.
 - An absorbed guest's folder keeps its progress. Nothing is deleted.
 - A guest whose progress has changed since it was absorbed is refused, and both saves are left as

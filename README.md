@@ -52,6 +52,11 @@ See [example/rules.json](example/rules.json).
 | `currencies` | currency or item | Keep the `sum` or the `highest` of the earned parts. Paid parts are always added. |
 | `rewards` | one-time reward | What it gives. If both saves have it, one copy comes out of the earned sum, down to zero. The rest is forgiven. |
 
+A permanent product is refunded when the account has a receipt for it and the guest brings one that
+the account doesn't have, whatever receipts they share. There's one refund for each product in a
+merge. If the account already holds all of the guest's receipts for the product, there's no refund,
+even for a player who paid twice, since the saves can't show whether one was given before.
+
 ## How it survives a kill
 With both folders locked, a merge makes four writes. Each is one rename, and is synced before the
 next begins.
@@ -78,7 +83,8 @@ Proved of the combined save (src/merge.stet):
 - **A reward that's in both saves counts once,** as the table of rules says, and no balance is below
   zero.
 - **Just the refunds that are due are paid.** Each paid balance is exactly what the two saves had
-  paid for, plus those refunds.
+  paid for, plus those refunds. A receipt that the account already holds never earns a refund, and
+  having it in the guest's save too never costs one.
 - **A failed try never replaces a result from a level that the other save completed.** It only adds
   to a `sum`.
 - Each level's statistics follow their rules, and no level, receipt or reward is made up.

@@ -10,11 +10,6 @@ pub spec fn owns(purchases: Map<Text, Text>, product: Str) -> Bool {
   any _, bought in purchases { bought == product }
 }
 
-// If the saves share a receipt for the product, the store restored one purchase.
-pub spec fn is_restored(account: Map<Text, Text>, guest: Map<Text, Text>, product: Str) -> Bool {
-  any receipt, bought in guest { bought == product and account.has(receipt) }
-}
-
 // The account has a receipt for the product, and the guest brings one that the account doesn't
 // have.
 pub spec fn is_paid_twice(account: Map<Text, Text>, guest: Map<Text, Text>, product: Str) -> Bool {
@@ -89,25 +84,8 @@ pub fn shared(account: Map<Text, Text>, guest: Map<Text, Text>) -> Map<Text, Tex
   guest.filter((receipt, _) => account.has(receipt))
 }
 
-fn restored_products(account: Map<Text, Text>, guest: Map<Text, Text>) -> Set<Text> {
-  claim every product: Text { result.has(product) == is_restored(account, guest, product) }
-
-  var restored = Set<Text>()
-  for receipt, product in guest {
-    invariant every done in restored { is_restored(account, guest, done) }
-    invariant every done, bought in guest {
-      if not _rest.has(done) and account.has(done) { restored.has(bought) }
-    }
-
-    if account.has(receipt) { restored.add(product) }
-  }
-
-  restored
-}
-
-// Returns the refund for each permanent product that was paid for separately in both saves. If the
-// saves share a receipt for it, the store restored one purchase, and there's nothing to make up
-// for.
+// Returns one refund for each permanent product that the account owns and the guest has bought
+// again.
 pub fn refunds(
   rules: Rules,
   account: Map<Text, Text>,
@@ -118,23 +96,22 @@ pub fn refunds(
 
   owned = Set.of(account.values())
   prove every product: Text { owned.has(product) == owns(account, product) }
-  restored = restored_products(account, guest)
 
   var due = Map<Text, Bundle>()
-  for _, product in guest {
+  for receipt, product in guest {
     invariant every refunded, refund in due {
       is_paid_twice(account, guest, refunded)
         and rules.purchases.get(refunded) is some(:permanent(permanent))
         and refund == permanent.refund
     }
 
-    invariant every receipt, bought in guest {
-      if not _rest.has(receipt) and is_paid_twice(account, guest, bought) {
+    invariant every done, bought in guest {
+      if not _rest.has(done) and not account.has(done) and owns(account, bought) {
         due.has(bought) or rules.purchases.get(bought) is some(:consumable)
       }
     }
 
-    if not owned.has(product) or restored.has(product) or due.has(product) { continue }
+    if account.has(receipt) or not owned.has(product) or due.has(product) { continue }
     match rules.purchases.get(product) else fail Conflict.no_rule("purchases", product) {
       :permanent(permanent) => due[product] = permanent.refund
       :consumable => {}
