@@ -40,7 +40,8 @@ Each folder has a `save.json`, like [the guest's](example/guest/save.json) and
 
 The game has to give each save its own `id`, hold an `flock` on the folder while it runs, and keep
 the fields that savemerge adds: a guest's `status`, and an account's `expecting` and `absorbed`. It
-mustn't play a guest whose `status` is `reserved` or `absorbed`.
+mustn't play a guest whose `status` is `reserved` or `absorbed`. It mustn't credit currency for a
+receipt that it restores, since a merge adds both saves' paid balances in full.
 
 ## Rules
 See [example/rules.json](example/rules.json).
@@ -68,6 +69,20 @@ next begins.
 | 3. The account takes the combined progress, and the explanation | finishes the transfer |
 | 4. The guest is marked as absorbed | prints the explanation |
 
+## Limits
+The two folders are the only record, so:
+- **A copy of the guest's folder** from before the merge looks like another free guest to a
+  *different* account. The account that absorbed the original refuses it. If the copy is merged
+  first, that account refuses the real guest, with whatever it has bought since. `recover` with an
+  old copy leaves the real guest reserved until it's merged.
+- **A copy of the account that's taken in the middle of a merge,** by a program that ignores the
+  lock, can't be told from the real one. If that merge is killed after its commit and `recover` is
+  given the copy, it frees a guest that the real account has.
+- **If the game drops an account's `absorbed` field,** that looks like a restored backup, and the
+  guest can be added to it a second time.
+- **If the account's folder is lost while the guest is reserved,** the guest can only be merged into
+  a save with that account's id. There's no forced release, since the account may have committed.
+
 ## What's proved, and what's tested
 Proved of every write, and so wherever a kill falls between them (src/safety.stet):
 - **A guest goes into at most one account, once.**
@@ -76,8 +91,8 @@ Proved of every write, and so wherever a kill falls between them (src/safety.ste
   guest's unfinished merge, record or explanation.
 
 The first and last of those assume distinct ids, and that nothing but savemerge changes a reserved
-or absorbed guest or the fields that it adds, or copies a save. NOTES.md says what happens with
-copies.
+or absorbed guest or the fields that it adds, or copies a save. The limits above, and NOTES.md's
+rule on backups, say what happens with copies.
 
 Proved of the combined save (src/merge.stet):
 - **A reward that's in both saves counts once,** as the table of rules says, and no balance is below
@@ -85,8 +100,8 @@ Proved of the combined save (src/merge.stet):
 - **Just the refunds that are due are paid.** Each paid balance is exactly what the two saves had
   paid for, plus those refunds. A receipt that the account already holds never earns a refund, and
   having it in the guest's save too never costs one.
-- **A failed try never replaces a result from a level that the other save completed.** It only adds
-  to a `sum`.
+- **A failed try never replaces a result from a level that the other save completed.** It does add
+  to a `sum`, and a statistic that only the failed try has is kept.
 - Each level's statistics follow their rules, and no level, receipt or reward is made up.
 - **The explanation that's saved is true.** It has each of the guest's levels and receipts, each new
   or duplicate reward, each refund and each balance, with the values from before and after.
