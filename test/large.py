@@ -32,6 +32,7 @@ write_save("account", 0)
 write_save("guest", COUNT // 2)
 write("./rules.json", {
     "levels": {"attempts": "sum"},
+    "purchases": {"pouch": {"kind": "consumable"}},
     "currencies": {f"coin {n}": "sum" for n in range(CURRENCIES)},
     "rewards": {f"reward {n}": {f"coin {n % CURRENCIES}": 3} for n in range(COUNT)},
 })
