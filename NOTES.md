@@ -1,11 +1,12 @@
 # Notes
 
 ## Open questions
-1. **Should a completed level take a statistic that only a failed try has?** The owner's rule is that
-   a statistic which only one save has is kept. So if the account completed a level and has no
-   `seconds` for it, a guest's failed try of 4 becomes its time. That replaces nothing, but from then
-   on it looks like a win, and it beats a later guest's winning 95. Dropping such a statistic under
-   `highest` and `lowest` would stop that. So would a game that records every statistic for a win.
+1. **Should `recover` exit with 0 after a catch-up that left no trace?** If the kill came before the
+   first write, or the folder was already this account's and the kill came before the commit, the
+   saves look as if no catch-up had been tried. `recover` then gives its refusal of a copy or of a
+   changed guest. That says that the folder isn't caught up and names `catch-up`, but exits with 1.
+2. **Should a merge leave out what the game has revoked, as a catch-up does?** It doesn't, since the
+   ticket leaves `merge` alone. So another guest that has a revoked receipt brings it back.
 
 ## Rules that must always hold
 1. My guest game goes into one account at most, and only once, wherever the program is killed.
@@ -16,19 +17,26 @@
 4. A one-time reward that I earned in both saves counts once.
 5. None of my balances goes below zero.
 6. After a kill, recovery leaves my guest game either wholly in the account, or free to play as it
-   was, whatever other guests have done with that account meanwhile.
+   was, whatever other guests have done with that account meanwhile. After a killed catch-up, it
+   leaves the folder wholly caught up or as it was, whatever other copies have done.
 7. The preview changes nothing, and the explanation that I get is what really happened. A later
-   merge doesn't change it.
-8. My merge or recovery is only refused for a reason that README.md or this page gives, and then
-   nothing is changed.
+   merge or catch-up doesn't change it.
+8. My merge, catch-up or recovery is only refused for a reason that README.md or this page gives, and
+   then nothing is changed.
+9. However many copies I catch up, however often, and wherever the program is killed, each new
+   receipt and reward is credited exactly once.
+10. A catch-up never lowers a balance, and never loses a completed level or a receipt that my account
+    holds.
+11. A copy that has been caught up can't join another account.
 
-Where a save has been copied or lost, or the game has dropped a field, rules 1 and 6 have the limits
-in README.md, and the rule on backups below.
+Where a save has been copied or lost, or the game has dropped a field, rules 1, 6, 9 and 11 have
+the limits in README.md, and the rule on backups below.
 
 ## Other rules
 - A rule that's needed and missing refuses the merge. Every currency or item needs one. A reward
   needs one only if both saves have it, and so does a statistic, whoever completed the level. A
   product needs one only if the account has it and the guest brings a new receipt for it.
+- A statistic that only a failed try has is kept, so the game has to record every statistic for a win.
 - A duplicate reward that's been spent comes out of what both saves have earned together, so the
   account can end up with fewer earned coins than it had. The rest is forgiven, and isn't a debt.
 - A duplicate reward is worth what the rules say today, whatever it gave when it was collected.
@@ -40,8 +48,8 @@ in README.md, and the rule on backups below.
   changed. Its results, its refunds and its explanation stay as they were.
 - A receipt that's for a different product in each save refuses the merge.
 - An absorbed guest's folder keeps its progress. Nothing is deleted.
-- A guest whose progress has changed since it was absorbed is refused, and both saves are left as
-  they are for a person to sort out.
+- `merge` and `recover` refuse a guest whose progress has changed since it was absorbed or caught up,
+  and name `catch-up`.
 - A copy of the account from before the merge, such as a backup, can't release the guest, since the
   current copy may have it. It can absorb the guest, because it's the same account. Once it has begun
   to, no copy can release the guest, and if that merge is killed before its commit, only `merge` can
@@ -53,3 +61,21 @@ in README.md, and the rule on backups below.
 - A `save.json` has to be a regular file, or a link to one in the same folder.
 - A kill may leave a hidden temporary file in a folder. The next write there removes it.
 - An amount has to fit in 63 bits, and a save in 1 GiB. A merge that would exceed either is refused.
+
+## Other rules for a catch-up
+- A guest has *brought* every receipt and reward that its folder had when it was merged or caught up,
+  even one that the account held already. So a restored receipt that's later revoked stays gone too.
+- A receipt is only for two products if the account holds it for another. One that was revoked is
+  passed over, whatever its product.
+- A permanent product's `gives` is credited for each new receipt, beside any refund. A consumable may
+  give `{}`.
+- A balance is credited if a new receipt, refund or reward names it, even with 0, or with too little
+  to be the `highest`. Of the new names, those from receipts come first, then rewards, then refunds.
+- A catch-up is worked out afresh each time, by today's rules, even for a folder that hasn't changed.
+- A copy of the account from before a catch-up can't release the folder, and can catch it up, just as
+  for a merge.
+- `recover` answers for a catch-up that was committed as it does afterward: the guest had already
+  joined. `show` has the catch-up's explanation.
+- A catch-up that's killed before its commit leaves its token in the account, even after `recover`,
+  since another copy may be reserved under it. Its only effect is that `recover` tells a free copy of
+  that guest that the catch-up wasn't made, and doesn't refuse it.
