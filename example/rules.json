@@ -2,7 +2,7 @@
   "levels": { "stars": "highest", "seconds": "lowest", "attempts": "sum" },
   "purchases": {
     "no_ads": { "kind": "permanent", "refund": { "gems": 100 } },
-    "gem_pouch": { "kind": "consumable" }
+    "gem_pouch": { "kind": "consumable", "gives": { "gems": 80 } }
   },
   "currencies": { "coins": "sum", "gems": "sum", "energy": "highest", "reindeer_hat": "sum" },
   "rewards": {

@@ -144,6 +144,21 @@ test "a misspelled refund is refused, and not taken for no refund" with scenario
   })
 }
 
+test "a merge ignores what a product gives" with scenarios {
+  with_example(() => {
+    previewed = run_command("{preview_command} --json").stdout
+    (was, now) = each(
+      (`, "gives": { "gems": 80 }`, ""),
+      (`"gives": { "gems": 80 }`, `"gives": { "gold": 1 }`),
+      (`"permanent",`, `"permanent", "gives": { "gems": 5 },`),
+    )
+    expect rules_file.contains(was)
+    write_file("rules.json", rules_file.replace(was, now))
+    expect run_command(merge_command).exit_code == 0
+    expect read_file("account/save.json") == previewed
+  })
+}
+
 test "saves that can't be combined are refused, with the reason" with scenarios {
   with_example(() => {
     (was, now, reason) = each(

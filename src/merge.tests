@@ -1,6 +1,6 @@
 // Plays two games by generated steps, and compares their merge with one ledger of both.
 import ./progress { Balance }
-import ./rules { Permanent }
+import ./rules { Consumable, Permanent }
 
 table Reward | coins: Int {
   welcome    | 500
@@ -25,7 +25,7 @@ fn game() -> Rules {
   Rules {
     levels: Map.of_pairs([("stars", :highest)]),
     purchases: Map.of_pairs([
-      ("coin_pouch", :consumable),
+      ("coin_pouch", :consumable(Consumable {})),
       ("no_ads", :permanent(Permanent { refund: Map.of_pairs([("coins", refund)]) })),
     ]),
     currencies: Map.of_pairs([("coins", :sum)]),

@@ -107,14 +107,14 @@ pub fn refunds(
 
     invariant every done, bought in guest {
       if not _rest.has(done) and not account.has(done) and owns(account, bought) {
-        due.has(bought) or rules.purchases.get(bought) is some(:consumable)
+        due.has(bought) or rules.purchases.get(bought) is some(:consumable(_))
       }
     }
 
     if account.has(receipt) or not owned.has(product) or due.has(product) { continue }
     match rules.purchases.get(product) else fail Conflict.no_rule("purchases", product) {
       :permanent(permanent) => due[product] = permanent.refund
-      :consumable => {}
+      :consumable(_) => {}
     }
   }
 

@@ -1,11 +1,11 @@
-import ./rules { Permanent }
+import ./rules { Consumable, Permanent }
 
 const hundred_gems: Bundle = Map.of_pairs([("gems", 100)])
 
 const game = Rules {
   purchases: Map.of_pairs([
     ("no_ads", :permanent(Permanent { refund: hundred_gems })),
-    ("gem_pouch", :consumable),
+    ("gem_pouch", :consumable(Consumable {})),
   ]),
 }
 

@@ -8,9 +8,18 @@ pub type StatRule = highest | lowest | sum
 
 // A permanent product is only of use once, so a player who has bought it in both saves gets a
 // refund.
-pub type ProductRule = consumable | permanent(Permanent)
-pub data Permanent { refund: Bundle = Map() }
+pub type ProductRule = consumable(Consumable) | permanent(Permanent)
+pub data Consumable { gives: Bundle? = none }
+pub data Permanent { refund: Bundle = Map(), gives: Bundle = Map() }
 pub ProductRule is Json { tag = :member("kind") }
+
+// What a catch-up credits for one receipt, or none if a consumable's rule doesn't say.
+pub fn ProductRule.gives(self) -> Bundle? {
+  match self {
+    :consumable(consumable) => consumable.gives
+    :permanent(permanent) => permanent.gives
+  }
+}
 
 // What becomes of the earned part of a balance. `highest` suits something that refills, like
 // energy.
