@@ -163,3 +163,80 @@ pub fn combine(
 
   combined
 }
+
+// As in a merge, except that the account keeps a `sum` that it has, and a value that both agree on.
+pub spec fn is_caught_up(rules: Rules, now: Level, account: Level, guest: Level) -> Bool {
+  now.completed == (account.completed or guest.completed) and every stat: Text {
+    if account.stats.get(stat) is some(in_account)
+        and (rules.levels.get(stat) is some(:sum) or guest.stats.get(stat) == in_account) {
+      now.stats.get(stat) == in_account
+    } else {
+      is_stat_combined(rules, now.stats.get(stat), account, guest, stat)
+    }
+  }
+}
+
+pub spec fn are_caught_up(
+  rules: Rules,
+  now: Map<Text, Level>,
+  account: Map<Text, Level>,
+  guest: Map<Text, Level>,
+) -> Bool {
+  every name: Text {
+    if account.get(name) is some(in_account) and guest.get(name) is some(in_guest) {
+      now.get(name) is some(level) and is_caught_up(rules, level, in_account, in_guest)
+    } else {
+      identical(now.get(name), account.get(name) else guest.get(name))
+    }
+  }
+}
+
+// Each statistic whose two values differ has a rule.
+pub spec fn can_catch_up_level(rules: Rules, account: Level, guest: Level) -> Bool {
+  every stat, in_guest in guest.stats {
+    if account.stats.get(stat) is some(in_account) {
+      in_account == in_guest or rules.levels.has(stat)
+    }
+  }
+}
+
+pub spec fn can_catch_up(rules: Rules, account: Map<Text, Level>, guest: Map<Text, Level>) -> Bool {
+  every name, in_guest in guest {
+    if account.get(name) is some(in_account) { can_catch_up_level(rules, in_account, in_guest) }
+  }
+}
+
+fn catch_up_level(rules: Rules, account: Level, guest: Level) -> Level {
+  claim succeeds == can_catch_up_level(rules, account, guest)
+  claim if succeeds { is_caught_up(rules, result, account, guest) }
+
+  // The saves can't show how much of the guest's total is in the account's already.
+  stats = guest.stats.filter((stat, in_guest) => {
+    in_account = account.stats.get(stat) else return true
+    in_account != in_guest and rules.levels.get(stat) is not some(:sum)
+  })
+
+  combine_level(rules, account, Level { ..guest, stats })
+}
+
+// Combines the levels of an account and of a guest that it has absorbed before.
+pub fn catch_up(
+  rules: Rules,
+  account: Map<Text, Level>,
+  guest: Map<Text, Level>,
+) -> Map<Text, Level> {
+  claim succeeds == can_catch_up(rules, account, guest)
+  claim if succeeds { are_caught_up(rules, result, account, guest) }
+  claim if succeeds { keeps_wins(rules, result, account, guest) }
+
+  var combined = account
+  for name, in_guest in guest {
+    combined[name] = if account.get(name) is some(in_account) {
+      catch_up_level(rules, in_account, in_guest)
+    } else {
+      in_guest
+    }
+  }
+
+  combined
+}

@@ -34,3 +34,31 @@ test "a statistic in both saves needs a rule, and has to fit" {
   endless = one_level(true, [("attempts", Int.max_value())])
   expect combine(game, endless, endless) fails Conflict.too_large("attempts")
 }
+
+test "a catch-up keeps the account's sums, and combines the rest as a merge does" {
+  account = one_level(true, [("stars", 2), ("seconds", 47), ("attempts", 5)])
+  guest = one_level(true, [("stars", 3), ("seconds", 52), ("attempts", each(2, Int.max_value()))])
+  best = one_level(true, [("stars", 3), ("seconds", 47), ("attempts", 5)])
+  expect catch_up(game, account, guest) == best
+}
+
+test "a catch-up takes a sum that the account doesn't have" {
+  guest = one_level(true, [("attempts", 2)])
+  expect catch_up(game, each(one_level(true, []), Map()), guest) == guest
+}
+
+test "a win beats a failed try in a catch-up too" {
+  tried = one_level(false, [("seconds", 4)])
+  won = one_level(true, [("seconds", 95)])
+  expect catch_up(game, tried, won) == won
+  expect catch_up(game, won, tried) == won
+}
+
+test "a catch-up needs a rule only for a statistic whose values differ" {
+  tried = one_level(false, [("hints", 1)])
+  won = one_level(true, [("hints", 1)])
+  expect catch_up(Rules {}, tried, won) == won
+
+  again = one_level(each(false, true), [("hints", 2)])
+  expect catch_up(game, won, again) fails Conflict.no_rule("levels", "hints")
+}
