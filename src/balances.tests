@@ -1,3 +1,5 @@
+import ./rules { Consumable, Permanent }
+
 const game = Rules {
   currencies: Map.of_pairs([("coins", :sum), ("energy", :highest)]),
   rewards: Map.of_pairs([("welcome", Map.of_pairs([("coins", 500)]))]),
@@ -56,4 +58,40 @@ test "a balance needs a rule, and has to fit" {
     "coins"
   )
   expect settled("coins", Balance {}, Balance {}, [most, 1]) fails Conflict.too_large("coins")
+}
+
+fn gems(amount: Amount) -> Bundle { Map.of_pairs([("gems", amount)]) }
+
+const shop = Rules {
+  purchases: Map.of_pairs([
+    ("pouch", :consumable(Consumable { gives: gems(80) })),
+    ("vault", :consumable(Consumable { gives: gems(Int.max_value()) })),
+    ("tip", :consumable(Consumable { gives: Map() })),
+    ("mystery", :consumable(Consumable {})),
+    ("sled", :permanent(Permanent { refund: gems(100), gives: gems(5) })),
+    ("no_ads", :permanent(Permanent { refund: gems(100) })),
+  ]),
+}
+
+fn receipts_for(products: [Text]) -> Map<Text, Text> {
+  var receipts = Map<Text, Text>()
+  for index, product in products { receipts["receipt {index}"] = product }
+  receipts
+}
+
+test "each receipt gives what its product does" {
+  expect bought(shop, receipts_for(["pouch", "sled", "pouch", "sled", "no_ads"])) == gems(170)
+  expect bought(shop, receipts_for(["tip", "no_ads"])).is_empty()
+}
+
+test "a receipt's product needs a rule, and a consumable has to say what it gives" {
+  expect bought(shop, receipts_for(["skin"])) fails Conflict.no_rule("purchases", "skin")
+  expect bought(shop, receipts_for(["mystery"])) fails Conflict.no_gives("mystery")
+}
+
+test "what the receipts give has to fit" {
+  expect bought(shop, receipts_for(["vault"])) == gems(Int.max_value())
+  expect bought(shop, receipts_for(["vault", each("vault", "sled")])) fails Conflict.too_large(
+    "gems"
+  )
 }

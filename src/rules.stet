@@ -37,6 +37,7 @@ pub Rules is Json
 // Why two saves can't be combined. The merger refuses, and doesn't guess.
 pub type Conflict =
   | no_rule(section: Text, name: Text)
+  | no_gives(product: Text)
   | receipt_differs(receipt: Text)
   | too_large(name: Text)
 
@@ -44,6 +45,7 @@ pub Conflict is Shown {
   fn text(self) -> LogLine {
     match self {
       :no_rule(section, name) => "the rules for {section} don't cover {name}"
+      :no_gives(product) => "the rules for purchases don't say what {product} gives"
       :receipt_differs(receipt) => "receipt {receipt} is for a different product in each save"
       :too_large(name) => "the combined {name} would be too large to save"
     }
@@ -60,4 +62,12 @@ pub fn add(name: Str, first: Int, second: Int) -> Int {
   claim if succeeds { result == first + second }
 
   first.checked_add(second) else fail Conflict.too_large(name)
+}
+
+// Multiplies an amount of `name`, and refuses a total that a save can't hold.
+pub fn multiply(name: Str, amount: Int, count: Int) -> Int {
+  claim succeeds == fits(amount * count)
+  claim if succeeds { result == amount * count }
+
+  amount.checked_mul(count) else fail Conflict.too_large(name)
 }
