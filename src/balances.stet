@@ -314,3 +314,109 @@ pub fn bought(rules: Rules, receipts: Map<Text, Text>) -> Bundle {
 
   sums
 }
+
+// Returns what each of the rewards gives.
+pub fn rewarded(rules: Rules, rewards: Set<Text>) -> Map<Text, Bundle> {
+  claim succeeds == every reward in rewards { rules.rewards.has(reward) }
+  claim if succeeds {
+    every reward: Text {
+      result.has(reward) == rewards.has(reward)
+        and if rewards.has(reward) { result.get(reward) == rules.rewards.get(reward) }
+    }
+  }
+
+  var found = Map<Text, Bundle>()
+  for reward in rewards {
+    found[reward] = rules.rewards.get(reward) else fail Conflict.no_rule("rewards", reward)
+  }
+
+  found
+}
+
+// What a catch-up has to credit: all that its receipts give, and each reward and each refund.
+pub data Credits { bought: Bundle, rewards: Map<Text, Bundle>, refunds: Map<Text, Bundle> }
+
+pub spec fn is_credited(credits: Credits, name: Str) -> Bool {
+  credits.bought.has(name) or gives(credits.rewards, name) or gives(credits.refunds, name)
+}
+
+// Each credited balance has a rule, and its totals fit.
+pub spec fn can_credit(rules: Rules, account: Map<Text, Balance>, credits: Credits) -> Bool {
+  every name: Text {
+    spec was = held(account, name)
+    if is_credited(credits, name) {
+      rules.currencies.get(name) is some(rule)
+        and fits(worth(credits.rewards, name) + if rule is :sum { was.earned } else { 0 })
+        and fits(was.paid + amount_of(credits.bought, name) + worth(credits.refunds, name))
+    }
+  }
+}
+
+// The line has what's credited as the guest's part, and takes nothing back.
+pub spec fn is_credit(
+  rules: Rules,
+  line: Settlement,
+  was: Balance,
+  credits: Credits,
+  name: Str,
+) -> Bool {
+  rules.currencies.get(name) == line.rule
+    and line.account == was
+    and line.guest.earned == worth(credits.rewards, name)
+    and line.guest.paid == amount_of(credits.bought, name)
+    and line.refunded == worth(credits.refunds, name)
+    and line.combined.paid == line.account.paid + line.guest.paid + line.refunded
+    and counts_once(line, 0)
+}
+
+// Returns the names that are credited, in the account's order, with the new ones last.
+fn credited_names(
+  account: Map<Text, Balance>,
+  paid: Bundle,
+  earned: Bundle,
+  refunded: Bundle,
+) -> Set<Text> {
+  claim every name: Text {
+    result.has(name) == (paid.has(name) or earned.has(name) or refunded.has(name))
+  }
+
+  var credited = Set.of(paid.keys())
+  credited.extend(earned.keys())
+  credited.extend(refunded.keys())
+  Set.of(account.keys()).filter(name => credited.has(name)).union(credited)
+}
+
+// Settles each currency or item that a catch-up credits.
+pub fn credit(
+  rules: Rules,
+  account: Map<Text, Balance>,
+  credits: Credits,
+) -> Map<Text, Settlement> {
+  claim succeeds == can_credit(rules, account, credits)
+  claim if succeeds {
+    every name: Text { result.has(name) == is_credited(credits, name) }
+  }
+
+  claim if succeeds {
+    every name, line in result { is_credit(rules, line, held(account, name), credits, name) }
+  }
+
+  earned = total(credits.rewards)
+  refunded = total(credits.refunds)
+  names = credited_names(account, credits.bought, earned, refunded)
+  prove every name: Text { names.has(name) == is_credited(credits, name) }
+
+  var lines = Map<Text, Settlement>()
+  for name in names {
+    lines[name] = settle(
+      name,
+      rules.currencies.get(name) else fail Conflict.no_rule("currencies", name),
+      account.get(name) else Balance {},
+      Balance { earned: earned.get(name) else 0, paid: credits.bought.get(name) else 0 },
+      0,
+      refunded.get(name) else 0,
+    )
+  }
+
+  lines
+}

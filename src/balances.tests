@@ -95,3 +95,42 @@ test "what the receipts give has to fit" {
     "gems"
   )
 }
+
+fn holding(balances: [(Text, Balance)]) -> Map<Text, Balance> { Map.of_pairs(balances) }
+
+fn earning(name: Str, amounts: [Amount]) -> Credits {
+  Credits { bought: Map(), rewards: giving(name, amounts), refunds: Map() }
+}
+
+test "the rewards of a catch-up meet the earned balance together, by its rule" {
+  account = holding([("coins", Balance { earned: 6 }), ("energy", Balance { earned: 6 })])
+  expect credit(game, account, earning("coins", [4, 5]))["coins"].combined.earned == 15
+  expect credit(game, account, earning("energy", [4, 5]))["energy"].combined.earned == 9
+  expect credit(game, account, earning("energy", [4]))["energy"].combined.earned == 6
+}
+
+test "only the credited balances are settled, in the account's order with new names last" {
+  names: List<Text> = ["gems", "coins", "energy"]
+  all_sums = Rules { currencies: Map.of(names, name => (name, CurrencyRule.sum)) }
+  account = holding([("gold", Balance {}), ("energy", Balance {}), ("coins", Balance { paid: 1 })])
+  credits = Credits {
+    bought: gems(80),
+    rewards: giving("coins", [5]),
+    refunds: giving("energy", [7]),
+  }
+
+  expect credit(all_sums, account, credits).map((name, line) => ("{name}", line.combined)) == [
+    ("energy", Balance { paid: 7 }),
+    ("coins", Balance { earned: 5, paid: 1 }),
+    ("gems", Balance { paid: 80 }),
+  ]
+}
+
+test "a new reward and a credited balance need rules, and the total has to fit" {
+  expect rewarded(game, Set.of(["welcome"])) == game.rewards
+  expect rewarded(game, Set.of(["a"])) fails Conflict.no_rule("rewards", "a")
+  expect credit(game, Map(), earning("gold", [1])) fails Conflict.no_rule("currencies", "gold")
+
+  full = holding([("coins", Balance { earned: Int.max_value() })])
+  expect credit(game, full, earning("coins", [1])) fails Conflict.too_large("coins")
+}
