@@ -45,6 +45,17 @@ pub spec fn has_rules(rules: Rules, account: Map<Text, Text>, guest: Map<Text, T
   }
 }
 
+// Refuses a receipt that's for a different product in each save.
+pub fn check_receipts(account: Map<Text, Text>, guest: Map<Text, Text>) {
+  claim succeeds == receipts_agree(account, guest)
+
+  for receipt, product in guest {
+    if account.get(receipt) is some(other) and other != product {
+      fail Conflict.receipt_differs(receipt)
+    }
+  }
+}
+
 pub fn combine(account: Map<Text, Text>, guest: Map<Text, Text>) -> Map<Text, Text> {
   claim succeeds == receipts_agree(account, guest)
 
@@ -54,15 +65,9 @@ pub fn combine(account: Map<Text, Text>, guest: Map<Text, Text>) -> Map<Text, Te
     every receipt, _ in result { account.has(receipt) or guest.has(receipt) }
   }
 
+  check_receipts(account, guest)
   var combined = account
-  for receipt, product in guest {
-    if account.get(receipt) is some(other) and other != product {
-      fail Conflict.receipt_differs(receipt)
-    }
-
-    combined[receipt] = product
-  }
-
+  for receipt, product in guest { combined[receipt] = product }
   combined
 }
 
