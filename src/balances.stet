@@ -257,6 +257,12 @@ pub spec fn is_bought(rules: Rules, bought: Bundle, receipts: Map<Text, Text>) -
   }
 }
 
+// The rules say what each receipt gives, and the totals fit.
+pub spec fn can_buy(rules: Rules, receipts: Map<Text, Text>) -> Bool {
+  receipts.values().all(product => contents(rules, product) is not none)
+    and every name: Text { fits(amount_bought(rules, receipts, name)) }
+}
+
 fn times(bundle: Bundle, count: Amount) -> Bundle {
   claim succeeds == every name: Text { fits(amount_of(bundle, name) * count) }
   claim if succeeds {
@@ -274,10 +280,7 @@ fn times(bundle: Bundle, count: Amount) -> Bundle {
 // Returns all that the receipts give together. It goes by product, since many receipts for a
 // product of many items would otherwise take quadratic time.
 pub fn bought(rules: Rules, receipts: Map<Text, Text>) -> Bundle {
-  claim succeeds
-    == (receipts.values().all(product => contents(rules, product) is not none)
-      and every name: Text { fits(amount_bought(rules, receipts, name)) })
-
+  claim succeeds == can_buy(rules, receipts)
   claim if succeeds { is_bought(rules, result, receipts) }
 
   products = receipts.values()
@@ -299,8 +302,11 @@ pub fn bought(rules: Rules, receipts: Map<Text, Text>) -> Bundle {
     }
   }
 
+  prove every product in products { groups.any(group => group.key == product) }
+
   var sums: Bundle = Map()
   for at, group in groups {
+    invariant groups[..at].all(done => contents(rules, done.key) is not none)
     invariant every name: Text {
       sums.has(name) == groups[..at].any(done => has_item(rules, done.key, name))
         and amount_of(sums, name)
@@ -315,15 +321,21 @@ pub fn bought(rules: Rules, receipts: Map<Text, Text>) -> Bundle {
   sums
 }
 
+pub spec fn has_rules(rules: Rules, rewards: Set<Text>) -> Bool {
+  every reward in rewards { rules.rewards.has(reward) }
+}
+
+pub spec fn are_rewarded(rules: Rules, bundles: Map<Text, Bundle>, rewards: Set<Text>) -> Bool {
+  every reward: Text {
+    bundles.has(reward) == rewards.has(reward)
+      and if rewards.has(reward) { bundles.get(reward) == rules.rewards.get(reward) }
+  }
+}
+
 // Returns what each of the rewards gives.
 pub fn rewarded(rules: Rules, rewards: Set<Text>) -> Map<Text, Bundle> {
-  claim succeeds == every reward in rewards { rules.rewards.has(reward) }
-  claim if succeeds {
-    every reward: Text {
-      result.has(reward) == rewards.has(reward)
-        and if rewards.has(reward) { result.get(reward) == rules.rewards.get(reward) }
-    }
-  }
+  claim succeeds == has_rules(rules, rewards)
+  claim if succeeds { are_rewarded(rules, result, rewards) }
 
   var found = Map<Text, Bundle>()
   for reward in rewards {
