@@ -10,6 +10,11 @@ import ./rules { Rules }
 // All that guests have brought to an account, including what the game has revoked since.
 pub data Brought { receipts: Set<Text> = Set(), rewards: Set<Text> = Set() }
 
+pub fn Brought.add(edit self, guest: Progress) {
+  @receipts.extend(guest.purchases.keys())
+  @rewards.add_all(guest.rewards)
+}
+
 // No balance is lower, and no completed level, receipt or reward of the account is missing.
 pub spec fn loses_nothing(now: Progress, account: Progress) -> Bool {
   purchases.has_all(now.purchases, account.purchases)

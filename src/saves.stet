@@ -1,5 +1,6 @@
 // The contents of save.json, which is a guest's save or an account's.
 import json { Json }
+import ./catch_up { Brought }
 import ./merge { Report }
 import ./progress { Progress }
 
@@ -14,7 +15,17 @@ pub Status is Json { tag = :member("state") }
 pub data Guest { id: Id, status: Status = :free, progress: Progress }
 
 // The guest's progress as the account took it in, and what the player was told.
-pub data Absorption { guest_progress: Progress, report: Report }
+pub data Absorption {
+  guest_progress: Progress,
+  report: Report,
+  catch_ups: List<CatchUp> = [],  // The oldest is first.
+}
+
+// Until a guest catches up, its record is just as earlier versions wrote it.
+pub Absorption is Json { omits_defaults = true }
+
+// A folder's progress as a catch-up took it in. There's no report if the account gained nothing.
+pub data CatchUp { guest_progress: Progress, report: Report? }
 
 // `absorbed` is in the same file as `progress`, so that one rename commits both.
 pub data Account {
@@ -38,6 +49,22 @@ pub fn Guest.holder(self) -> Text? {
     :reserved(reservation) => reservation.account
     :absorbed(owner) => owner.account
   }
+}
+
+// Whether the merge or a catch-up took in a folder with just this progress.
+pub fn Absorption.has_taken(self, progress: Progress) -> Bool {
+  @guest_progress == progress or @catch_ups.any(later => later.guest_progress == progress)
+}
+
+// Returns the receipts and rewards of every folder that the account has taken, of any guest.
+pub fn Account.brought(self) -> Brought {
+  var brought = Brought {}
+  for _, absorption in @absorbed {
+    brought.add(absorption.guest_progress)
+    for later in absorption.catch_ups { brought.add(later.guest_progress) }
+  }
+
+  brought
 }
 
 // An unknown or repeated name is refused. It might be something that was paid for, and skipping it

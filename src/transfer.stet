@@ -12,6 +12,7 @@
 // shows. A step that an earlier run made is therefore written again before it's built on.
 import json
 import uuid
+import ./catch_up
 import ./folders { Pair, WriteFailed, has_write_failed }
 import ./merge { Report }
 import ./rules { Conflict, Rules }
@@ -19,7 +20,7 @@ import ./safety {
   belongs_to, expects, has_absorbed, has_whole, is_recoverable, is_unchanged, leaves_others_alone,
   may_save_account,
 }
-import ./saves { Absorption, Account, Guest, Owner, Reservation }
+import ./saves { Absorption, Account, CatchUp, Guest, Owner, Reservation }
 import ./standing { Refusal }
 
 spec fn is_complete(pair: Pair) -> Bool {
@@ -58,6 +59,11 @@ spec fn can_absorb(rules: Rules, guest: Guest, account: Account) -> Bool {
     and saves.encode(:account(combined)).size <= json.max_size
 }
 
+// A save that's too long to read back would be as good as lost.
+fn check_size(account: Account, max_bytes: Int) {
+  if saves.encode(:account(account)).size > max_bytes { fail Conflict.too_large("account") }
+}
+
 // Returns the account's save as the commit writes it.
 fn absorbing(
   rules: Rules,
@@ -66,9 +72,7 @@ fn absorbing(
   max_bytes: Int = json.max_size,
 ) -> Account {
   combined = with_guest(rules, guest, account)
-
-  // A save that's too long to read back would be as good as lost.
-  if saves.encode(:account(combined)).size > max_bytes { fail Conflict.too_large("account") }
+  check_size(combined, max_bytes)
   combined
 }
 
@@ -210,6 +214,33 @@ pub fn join(rules: Rules, edit pair: Pair) -> Outcome {
   prove belongs_to(pair.guest, pair.account.id) and pair.guest.id == (old pair.guest).id
   prove identical(pair.guest.progress, old pair.guest.progress)
   commit(edit pair, outcome.account)
+  outcome
+}
+
+// The account's save after a catch-up. There's no report if it gained nothing.
+pub data CaughtUp { guest_id: Text, account: Account, report: Report? }
+
+fn with_catch_up(rules: Rules, guest: Guest, account: Account) -> CaughtUp {
+  is_recorded = standing.of_catch_up(guest, account) is :committed
+  merged = catch_up.combine(rules, account.progress, account.brought(), guest.progress)
+  report: Report? = if catch_up.has_gains(merged.report) { merged.report } else { none }
+  if is_recorded and report is none { return CaughtUp { guest_id: guest.id, account, report } }
+
+  // A folder with nothing new is recorded too, so that `merge` can tell if it changes again.
+  var combined = Account { ..account, progress: merged.progress }
+  combined.absorbed[guest.id].catch_ups.push(CatchUp { guest_progress: guest.progress, report })
+  CaughtUp { guest_id: guest.id, account: combined, report }
+}
+
+// Works out what `make_catch_up` would do, and refuses what it would refuse.
+pub fn preview_catch_up(
+  rules: Rules,
+  guest: Guest,
+  account: Account,
+  max_bytes: Int = json.max_size,
+) -> CaughtUp {
+  outcome = with_catch_up(rules, guest, account)
+  check_size(outcome.account, max_bytes)
   outcome
 }
 
