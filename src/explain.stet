@@ -1,10 +1,10 @@
-// Puts saves and merges into words for the player.
+// Puts saves, merges and catch-ups into words for the player.
 import printf
 import ./balances { Settlement }
 import ./merge { LevelChange, Report }
 import ./progress { Bundle, Progress }
-import ./saves { Guest, Save }
-import ./transfer { Outcome, Recovery }
+import ./saves { Absorption, Guest, Save }
+import ./transfer { CaughtUp, Outcome, Recovery }
 
 // Names come from the save files, so none may start a line of its own or steer the terminal.
 fn page(lines: [Text]) -> Text {
@@ -118,6 +118,19 @@ fn itemized(report: Report) -> List<Text> {
     + section("Balances", balances)
 }
 
+fn itemized_catch_up(report: Report) -> List<Text> {
+  itemized(report) + ["Other balances and totals stay as the account had them."]
+}
+
+fn history(guest_id: Str, absorption: Absorption) -> List<Text> {
+  catch_ups = absorption.catch_ups.flat_map(later => {
+    report = later.report else return []
+    ["", "When guest {guest_id} caught up:"] + itemized_catch_up(report)
+  })
+
+  ["", "When guest {guest_id} joined:"] + itemized(absorption.report) + catch_ups
+}
+
 fn guest_heading(guest: Guest) -> Text {
   match guest.status {
     :free => "Guest {guest.id}, free to play"
@@ -130,10 +143,7 @@ pub fn save(shown: Save) -> Text {
   match shown {
     :guest(guest) => page([guest_heading(guest)] + holdings(guest.progress))
     :account(account) => {
-      merges = account.absorbed.entry_list().flat_map(entry => {
-        ["", "When guest {entry.key} joined:"] + itemized(entry.value.report)
-      })
-
+      merges = account.absorbed.entry_list().flat_map(entry => history(entry.key, entry.value))
       page(["Account {account.id}"] + holdings(account.progress) + merges)
     }
   }
@@ -151,11 +161,26 @@ pub fn preview(outcome: Outcome) -> Text {
   page(["Preview of {joining}. Nothing has been changed."] + itemized(outcome.report()))
 }
 
+pub fn caught_up(outcome: CaughtUp, is_preview: Bool) -> Text {
+  (guest, account) = (outcome.guest_id, outcome.account.id)
+  report = outcome.report else return page(["Guest {guest} has nothing new for account {account}."])
+
+  heading = if is_preview {
+    "Preview of guest {guest} catching up with account {account}. Nothing has been changed."
+  } else {
+    "Guest {guest} has caught up with account {account}."
+  }
+
+  page([heading] + itemized_catch_up(report))
+}
+
 pub fn recovered(recovery: Recovery) -> Text {
   match recovery {
     :nothing_to_do(guest) => page(["Nothing to recover. Guest {guest} is free to play."])
     :released(guest) =>
       page(["The merge wasn't made. Guest {guest} is released, and free to play."])
+    :not_caught_up(guest) =>
+      page(["The catch-up wasn't made. Guest {guest} is as it was, and free to play."])
     :finished(outcome) => merged(outcome)
   }
 }

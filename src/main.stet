@@ -25,10 +25,11 @@ claim before folders.SaveFile.replace(_, _) { folders.SaveFile.replace never fai
 
 // Absorbs a guest's game into an existing player's save.
 type Command =
-  | preview(guest: cli.File, account: cli.File, Preview)  // explain a merge without making it
-  | merge(guest: cli.File, account: cli.File, Merge)      // absorb the guest into the account
-  | recover(guest: cli.File, account: cli.File)           // finish or undo an interrupted merge
-  | show(folder: cli.File)                                // print what a save folder holds
+  | preview(guest: cli.File, account: cli.File, Preview)   // explain a merge without making it
+  | merge(guest: cli.File, account: cli.File, Merge)       // absorb the guest into the account
+  | catch_up(guest: cli.File, account: cli.File, CatchUp)  // add what a guest has gained since
+  | recover(guest: cli.File, account: cli.File)            // finish or undo what was interrupted
+  | show(folder: cli.File)                                 // print what a save folder holds
 
 data Preview {
   rules: cli.File,  // the game's rules for merging
@@ -39,13 +40,23 @@ data Merge {
   rules: cli.File,  // the game's rules for merging
 }
 
+data CatchUp {
+  rules: cli.File,  // the game's rules for merging
+  preview: Bool,    // explain the catch-up without making it
+}
+
 Command is cli.Cli
 Preview is cli.Cli { rules as "--rules FILE" }
 Merge is cli.Cli { rules as "--rules FILE" }
+CatchUp is cli.Cli { rules as "--rules FILE" }
 
 // Returns what to print. The folders are unlocked by then, so a slow reader holds nobody up.
 fn run(command: Command) -> Text {
   claim if command is :preview(_, _, _) | :show(_) { folders.SaveFile.replace never called }
+  claim if command is :catch_up(_, _, options) and options.preview {
+    folders.SaveFile.replace never called
+  }
+
   claim (fails WriteFailed) == has_write_failed()
   claim succeeds or fails WriteFailed or folders.SaveFile.replace never called
 
@@ -57,6 +68,8 @@ fn run(command: Command) -> Text {
       or Pair.open failed _
       or transfer.preview failed _
       or transfer.join failed _
+      or transfer.preview_catch_up failed _
+      or transfer.make_catch_up failed _
       or transfer.recover failed _
   }
 
@@ -72,6 +85,13 @@ fn run(command: Command) -> Text {
           }
       }
       :merge(_, _, _) => any transfer.join returned outcome { result == explain.merged(outcome) }
+      :catch_up(_, _, options) => if options.preview {
+        any transfer.preview_catch_up returned outcome {
+          result == explain.caught_up(outcome, true)
+        }
+      } else {
+        any transfer.make_catch_up returned outcome { result == explain.caught_up(outcome, false) }
+      }
       :recover(_, _) => any transfer.recover returned recovery {
         result == explain.recovered(recovery)
       }
@@ -90,6 +110,17 @@ fn run(command: Command) -> Text {
       game = folders.read_rules(options.rules.path())
       var pair = Pair.open(guest.path(), account.path())
       explain.merged(transfer.join(game, edit pair))
+    }
+    :catch_up(guest, account, options) => {
+      game = folders.read_rules(options.rules.path())
+      var pair = Pair.open(guest.path(), account.path())
+      outcome = if options.preview {
+        transfer.preview_catch_up(game, pair.guest, pair.account)
+      } else {
+        transfer.make_catch_up(game, edit pair)
+      }
+
+      explain.caught_up(outcome, options.preview)
     }
     :recover(guest, account) => {
       var pair = Pair.open(guest.path(), account.path())

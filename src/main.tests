@@ -17,6 +17,13 @@ const merge_command = "merge guest account --rules rules.json"
 const rival_command = "merge guest eero --rules rules.json"
 const recover_command = "recover guest account"
 
+const copy_reason = "the account has already absorbed another copy of this guest; this one isn't caught up, so run `savemerge catch-up`"
+const changed_reason = "the guest has changed since the account absorbed it; both are left as they are until you run `savemerge catch-up`"
+
+fn refused_as(reason: Str) -> CommandResult {
+  CommandResult { exit_code: 1, stderr: "savemerge: {reason}\n" }
+}
+
 fn with_example(scene: fn()) {
   files: [(Str, [u8])] = [
     ("guest/save.json", guest_save),
@@ -217,9 +224,7 @@ test "an absorbed guest is refused to another account, and its copy to the same 
     expect run_command(rival_command) == CommandResult { exit_code: 1, stderr: taken }
 
     write_file("copy/save.json", guest_save)
-    copied = "savemerge: the account has already absorbed another copy of this guest\n"
-    expect run_command("merge copy account --rules rules.json")
-      == CommandResult { exit_code: 1, stderr: copied }
+    expect run_command("merge copy account --rules rules.json") == refused_as(copy_reason)
   })
 }
 
@@ -296,9 +301,7 @@ test "a guest that was played after the commit keeps what it has bought since" w
     write_file("guest/save.json", saves.encode(:guest(guest)))
     account = account_in("account")
 
-    reason = "the guest has changed since the account absorbed it; both are left as they are"
-    expect run_command(each(recover_command, merge_command))
-      == CommandResult { exit_code: 1, stderr: "savemerge: {reason}\n" }
+    expect run_command(each(recover_command, merge_command)) == refused_as(changed_reason)
     expect (guest_in("guest"), account_in("account")) == (guest, account)
   })
 }
@@ -857,5 +860,183 @@ test "a merge that an earlier version committed keeps its result and explanation
     expect run_command(command) == CommandResult { stdout: heading + as_saved }
     expect run_command("show account").stdout.ends_with("When guest g1 joined:\n" + as_saved)
     expect account_in("account") == committed
+  })
+}
+
+const catch_up_rules = `
+  {
+    "levels": {"seconds": "lowest", "attempts": "sum"},
+    "purchases": {
+      "no_ads": {"kind": "permanent", "refund": {"gems": 100}},
+      "pouch": {"kind": "consumable", "gives": {"gems": 80}}
+    },
+    "currencies": {"coins": "sum", "gems": "sum", "energy": "highest"},
+    "rewards": {
+      "welcome": {"coins": 500},
+      "kaamos": {"coins": 40},
+      "juhannus": {"coins": 25},
+      "sauna": {"energy": 5}
+    }
+  }
+  `
+
+// The version before catch-ups wrote this account, when it absorbed guest g1 from the phone.
+const joined_account: [u8] = embed "../test/joined_account.json"
+
+// A free copy of g1, which was played on after the phone had joined.
+const tablet_save = `
+  {"kind": "guest", "id": "g1", "progress": {
+    "levels": {
+      "forest": {"completed": true, "stats": {"seconds": 80, "attempts": 9}},
+      "lake": {"completed": true, "stats": {"seconds": 75, "attempts": 4}},
+      "fell": {"completed": true, "stats": {"seconds": 61, "attempts": 2}}
+    },
+    "purchases": {"G1": "pouch", "G2": "pouch", "G3": "pouch", "G4": "no_ads"},
+    "balances": {"coins": {"earned": 9000}, "gems": {"paid": 15}},
+    "rewards": ["welcome", "juhannus", "kaamos"]
+  }}
+  `
+
+// The folder that joined, after a payment and a reward came late.
+const phone_save = `
+  {"kind": "guest", "id": "g1", "status": {"state": "absorbed", "account": "aino"}, "progress": {
+    "levels": {
+      "forest": {"completed": false, "stats": {"seconds": 4, "attempts": 2}},
+      "lake": {"completed": true, "stats": {"seconds": 70, "attempts": 1}}
+    },
+    "purchases": {"G1": "pouch", "G5": "pouch"},
+    "balances": {"coins": {"earned": 200, "paid": 0}, "gems": {"earned": 0, "paid": 160}},
+    "rewards": ["welcome", "sauna"]
+  }}
+  `
+
+fn with_copies(scene: fn()) {
+  files: [(Str, [u8])] = [
+    ("account/save.json", joined_account),
+    ("tablet/save.json", tablet_save),
+    ("phone/save.json", phone_save),
+    ("eero/save.json", `{"kind":"account","id":"eero","progress":{}}`),
+    ("rules.json", catch_up_rules),
+  ]
+  scenarios.run(main, autostart: false, files: files, scene)
+}
+
+fn catching_up(folder: Str, account: Str = "account") -> Text {
+  "catch-up {folder} {account} --rules rules.json"
+}
+
+const joined_explanation = """
+  Levels
+    forest: already completed; seconds 95, attempts 5 (was 3)
+    lake: completed as a guest; seconds 70, attempts 1
+  Purchases
+    pouch: added, with receipt G1
+  One-time rewards
+    welcome: collected in both saves, and counted once (500 coins)
+  Balances
+    coins: 300
+      earned: 600 in the account + 200 as a guest - 500 from duplicate rewards = 300
+    gems: 100
+      paid: 20 in the account + 80 as a guest = 100
+    energy: 3
+      earned: the higher of 3 in the account and 0 as a guest = 3
+
+  """
+
+const tablet_explanation = """
+  Levels
+    forest: already completed; seconds 80 (was 95), attempts 5
+    fell: completed as a guest; seconds 61, attempts 2
+  Purchases
+    pouch: added, with receipt G2
+    pouch: added, with receipt G3
+    no_ads: added, with receipt G4
+    no_ads: paid for in both saves, so you get 100 gems
+  One-time rewards
+    kaamos: collected only as a guest, and kept
+  Balances
+    coins: 340
+      earned: 300 in the account + 40 as a guest = 340
+    gems: 360
+      paid: 100 in the account + 160 as a guest + 100 refunded = 360
+  Other balances and totals stay as the account had them.
+
+  """
+
+const caught_up = "Guest g1 has caught up with account aino.\n"
+const nothing_new = "Guest g1 has nothing new for account aino.\n"
+const taken_reason = "this guest is reserved for account aino, or absorbed by it"
+
+fn all_saves() -> List<Text?> {
+  ["account", "tablet", "phone", "eero"].map(folder => read_file("{folder}/save.json"))
+}
+
+test "a copy that was played on is previewed, caught up once, and shown" with scenarios {
+  with_copies(() => {
+    before = all_saves()
+    expect run_command("merge tablet account --rules rules.json") == refused_as(copy_reason)
+    heading = "Preview of guest g1 catching up with account aino. Nothing has been changed.\n"
+    expect run_command(catching_up("tablet") + " --preview")
+      == CommandResult { stdout: heading + tablet_explanation }
+    expect all_saves() == before
+
+    progress = guest_in("tablet").progress
+    expect run_command(catching_up("tablet"))
+      == CommandResult { stdout: caught_up + tablet_explanation }
+    expect guest_in("tablet")
+      == Guest { id: "g1", status: :absorbed(Owner { account: "aino" }), progress }
+
+    after = all_saves()
+    expect run_command(catching_up("tablet") + each("", " --preview"))
+      == CommandResult { stdout: nothing_new }
+    expect run_command("show account").stdout == """
+      Account aino
+        3 completed levels, 5 purchases, 3 one-time rewards
+        coins: 340 earned, 0 paid
+        gems: 0 earned, 360 paid
+        energy: 3 earned, 0 paid
+
+      When guest g1 joined:
+      {joined_explanation}
+      When guest g1 caught up:
+      {tablet_explanation}
+      """
+    expect run_command("merge tablet eero --rules rules.json") == refused_as(taken_reason)
+    expect all_saves() == after
+  })
+}
+
+test "a payment that clears late is credited, and one that was revoked stays gone" with scenarios {
+  with_copies(() => {
+    var account = account_in("account")
+    account.progress.purchases.swap_remove("G1")
+    account.progress.balances["gems"].paid = 20
+    write_file("account/save.json", saves.encode(:account(account)))
+
+    expected = """
+      Levels: nothing to add
+      Purchases
+        pouch: added, with receipt G5
+      One-time rewards
+        sauna: collected only as a guest, and kept
+      Balances
+        gems: 100
+          paid: 20 in the account + 80 as a guest = 100
+        energy: 5
+          earned: the higher of 3 in the account and 5 as a guest = 5
+      Other balances and totals stay as the account had them.
+
+      """
+    expect run_command(catching_up("phone")) == CommandResult { stdout: caught_up + expected }
+  })
+}
+
+test "a catch-up is refused for a consumable that doesn't say what it gives" with scenarios {
+  with_copies(() => {
+    before = all_saves()
+    write_file("rules.json", catch_up_rules.replace(`, "gives": {"gems": 80}`, ""))
+    expect run_command(catching_up(each("phone", "tablet")) + each("", " --preview"))
+      == refused_as("the rules for purchases don't say what pouch gives")
+    expect all_saves() == before
   })
 }

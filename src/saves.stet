@@ -19,6 +19,8 @@ pub data Absorption {
   guest_progress: Progress,
   report: Report,
   catch_ups: List<CatchUp> = [],  // The oldest is first.
+  // The token of each catch-up that isn't committed. Several copies of the guest may have one.
+  expecting: Set<Text> = Set(),
 }
 
 // Until a guest catches up, its record is just as earlier versions wrote it.

@@ -8,6 +8,10 @@
 //
 // Recovery finishes a merge that got as far as step 3, and otherwise undoes steps 2 and 1.
 //
+// A catch-up makes the same writes. Its token is one of a set, so that copies of a guest don't
+// spoil each other's, and recovery leaves it there. A folder that's the account's already needs no
+// token, since it's never released.
+//
 // A killed run may have renamed a save and not synced it, so a power cut could still undo what it
 // shows. A step that an earlier run made is therefore written again before it's built on.
 import json
@@ -76,14 +80,26 @@ fn absorbing(
   combined
 }
 
-fn new_token() -> Text { "{uuid.v4(Random.bytes(16))}" }
+// Returns a token that none of the guest's catch-ups is using.
+fn new_token(pair: Pair) -> Text {
+  loop {
+    token = "{uuid.v4(Random.bytes(16))}"
+    absorption = pair.account.absorbed.get(pair.guest.id) else return token
+    if not absorption.expecting.has(token) { return token }
+  }
+}
 
 fn reserve(edit pair: Pair) {
   proved require pair.guest.status is :free
 
-  token = new_token()
+  token = new_token(pair)
   var account = pair.account
-  account.expecting[pair.guest.id] = token
+  if edit account.absorbed.get(pair.guest.id) is some(absorption) {
+    absorption.expecting.add(token)
+  } else {
+    account.expecting[pair.guest.id] = token
+  }
+
   pair.save_account(account)
   pair.save_guest(Guest {
     ..pair.guest,
@@ -98,16 +114,18 @@ fn forbid_release(edit pair: Pair) {
   proved require belongs_to(pair.guest, pair.account.id), not expects(pair.account, pair.guest)
 
   var guest = pair.guest
-  if edit guest.status is :reserved(reservation) { reservation.token = new_token() }
+  if edit guest.status is :reserved(reservation) { reservation.token = new_token(pair) }
   pair.save_guest(guest)
 }
 
 fn release(edit pair: Pair) {
   proved require pair.guest.status is :free
     or (belongs_to(pair.guest, pair.account.id) and expects(pair.account, pair.guest))
-  proved require not has_absorbed(pair.account, pair.guest)
 
   pair.save_guest(Guest { ..pair.guest, status: :free })
+
+  // A catch-up's token stays, since another copy may be reserved under it.
+  if pair.account.absorbed.has(pair.guest.id) { return }
   var account = pair.account
   account.expecting.retain((id, _) => id != pair.guest.id)
   pair.save_account(account)
@@ -156,6 +174,8 @@ pub fn preview(rules: Rules, guest: Guest, account: Account) -> Outcome {
 
   if standing.of(guest, account) is :committed {
     Outcome { guest_id: guest.id, account, is_new: false }
+  } else if account.absorbed.has(guest.id) {
+    fail Refusal.copy_of_absorbed  // Its catch-up wasn't committed.
   } else {
     Outcome { guest_id: guest.id, account: absorbing(rules, guest, account), is_new: true }
   }
@@ -244,7 +264,27 @@ pub fn preview_catch_up(
   outcome
 }
 
-pub type Recovery = nothing_to_do(guest_id: Text) | released(guest_id: Text) | finished(Outcome)
+pub fn make_catch_up(rules: Rules, edit pair: Pair) -> CaughtUp {
+  // Any refusal comes before the first write.
+  outcome = preview_catch_up(rules, pair.guest, pair.account)
+  match standing.of_catch_up(pair.guest, pair.account) {
+    :free => reserve(edit pair)
+    :uncommitted => {
+      release(edit pair)
+      reserve(edit pair)
+    }
+    :committed | :unrecorded => forbid_release(edit pair)
+  }
+
+  commit(edit pair, outcome.account)  // That's from before the token was added, so it ends it.
+  outcome
+}
+
+pub type Recovery =
+  | nothing_to_do(guest_id: Text)
+  | released(guest_id: Text)
+  | not_caught_up(guest_id: Text)
+  | finished(Outcome)
 
 spec fn describes(recovery: Recovery, was: Pair) -> Bool {
   spec is_in = has_absorbed(was.account, was.guest)
@@ -253,6 +293,7 @@ spec fn describes(recovery: Recovery, was: Pair) -> Bool {
   match recovery {
     :nothing_to_do(id) => id == was.guest.id and not is_in and not was_begun
     :released(id) => id == was.guest.id and not is_in and was_begun
+    :not_caught_up(id) => id == was.guest.id and is_in
     :finished(outcome) => outcome.guest_id == was.guest.id
       and is_in
       and not outcome.is_new
@@ -292,7 +333,8 @@ pub fn recover(edit pair: Pair) -> Recovery {
     :free => :nothing_to_do(pair.guest.id)
     :uncommitted => {
       release(edit pair)
-      :released(pair.guest.id)
+      id = pair.guest.id
+      if pair.account.absorbed.has(id) { :not_caught_up(id) } else { :released(id) }
     }
     :committed => {
       commit(edit pair, pair.account)
