@@ -1040,3 +1040,83 @@ test "a catch-up is refused for a consumable that doesn't say what it gives" wit
     expect all_saves() == before
   })
 }
+
+test "a catch-up refuses another account's guest, and one that hasn't joined" with scenarios {
+  with_copies(() => {
+    before = all_saves()
+    option = each("", " --preview")
+    expect run_command(catching_up("phone", "eero") + option) == refused_as(taken_reason)
+    expect run_command(catching_up("tablet", "eero") + option)
+      == refused_as("the account hasn't absorbed this guest; run `savemerge merge`")
+    expect all_saves() == before
+  })
+}
+
+fn write_guest(folder: Str, guest: Guest) {
+  write_file("{folder}/save.json", saves.encode(:guest(guest)))
+}
+
+fn expect_already_joined(folder: Str) {
+  heading = "Guest g1 had already joined account aino.\n"
+  for command in ["merge", "preview"] {
+    expect run_command("{command} {folder} account --rules rules.json")
+      == CommandResult { stdout: heading + joined_explanation }
+  }
+
+  expect run_command("recover {folder} account")
+    == CommandResult { stdout: heading + joined_explanation }
+}
+
+test "every folder that the account took has already joined, until it changes again"
+    with scenarios {
+  with_copies(() => {
+    first = account_in("account").absorbed["g1"].guest_progress
+    write_guest("first", Guest { ..guest_in("phone"), progress: first })
+    for folder in ["tablet", "phone"] { expect run_command(catching_up(folder)).exit_code == 0 }
+    for folder in ["first", "tablet", "phone"] { expect_already_joined(folder) }
+
+    var tablet = guest_in("tablet")
+    tablet.progress.purchases["G6"] = "pouch"
+    write_guest("tablet", tablet)
+    expect run_command("recover tablet account") == refused_as(changed_reason)
+    expect run_command(catching_up("tablet")).exit_code == 0
+    expect_already_joined("tablet")
+
+    shown = run_command("show account").stdout
+    expect shown.lines().filter_map(line => line.strip_prefix("  pouch: added, with receipt "))
+      == ["G1", "G2", "G3", "G5", "G6"]
+  })
+}
+
+test "a folder with nothing new is absorbed, and leaves no explanation" with scenarios {
+  with_copies(() => {
+    shown = run_command("show account")
+    var progress = account_in("account").absorbed["g1"].guest_progress
+    if each(false, true) { progress.balances["coins"].earned += 1 }
+    absorbed: saves.Status = :absorbed(Owner { account: "aino" })
+    status = each(:free, :reserved(Reservation { account: "aino", token: "t1" }), absorbed)
+    write_guest("tablet", Guest { id: "g1", status, progress })
+
+    expect run_command(catching_up("tablet")) == CommandResult { stdout: nothing_new }
+    expect guest_in("tablet") == Guest { id: "g1", status: absorbed, progress }
+    expect run_command("show account") == shown
+    expect_already_joined("tablet")
+    expect run_command("merge tablet eero --rules rules.json") == refused_as(taken_reason)
+  })
+}
+
+test "an account that has had no catch-up is saved as it was before there were any" with scenarios {
+  with_copies(() => {
+    expect saves.encode(:account(account_in("account"))).bytes == joined_account
+  })
+}
+
+test "a restored backup of the account can catch a folder up again" with scenarios {
+  with_copies(() => {
+    expect run_command(catching_up("tablet")).exit_code == 0
+    write_file("account/save.json", joined_account)
+    expect run_command("recover tablet account") == refused_as(changed_reason)
+    expect run_command(catching_up("tablet"))
+      == CommandResult { stdout: caught_up + tablet_explanation }
+  })
+}
