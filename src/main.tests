@@ -1120,3 +1120,169 @@ test "a restored backup of the account can catch a folder up again" with scenari
       == CommandResult { stdout: caught_up + tablet_explanation }
   })
 }
+
+const not_caught_up = "The catch-up wasn't made. Guest g1 is as it was, and free to play.\n"
+
+// Whether the account has all that the folder paid for. This doesn't go by its records.
+fn is_credited(folder: Str, account: Str = "account") -> Bool {
+  purchases = account_in(account).progress.purchases
+  guest_in(folder).progress.purchases.all((receipt, _) => purchases.has(receipt))
+}
+
+fn paid_gems(account: Str = "account") -> Int { account_in(account).progress.balances["gems"].paid }
+
+// Recovers a copy, which was `before` until its catch-up, and checks that it's told the truth.
+fn recover_copy(folder: Str, before: Guest) {
+  // This is read first, since a power cut after the recovery may undo a token that wasn't synced.
+  has_token = not account_in("account").absorbed["g1"].expecting.is_empty()
+  recovery = run_command("recover {folder} account")
+  if is_credited(folder) {
+    expect recovery.stdout.starts_with("Guest g1 had already joined account aino.\n")
+    expect guest_in(folder) == Guest { ..before, status: :absorbed(Owner { account: "aino" }) }
+  } else {
+    expect guest_in(folder) == before
+    expect recovery
+      == if before.status is not :free {
+        refused_as(changed_reason)
+      } else if not has_token {
+        refused_as(copy_reason)  // Nothing was written.
+      } else {
+        CommandResult { stdout: not_caught_up }
+      }
+  }
+}
+
+test "whatever fails, a folder is wholly caught up or as it was, and is credited once"
+    with scenarios {
+  with_copies(() => {
+    (folder, gems) = each(("tablet", 360), ("phone", 180))
+    (guest, progress) = (guest_in(folder), account_in("account").progress)
+    exit_code = simulate(() => run_command(catching_up(folder))).exit_code
+    expect guest_in(folder).status is not :free or not is_credited(folder)
+
+    if each(true, false) {
+      recover_copy(folder, guest)
+      recovered = guest_in(folder)
+      power_loss()
+      expect guest_in(folder) == recovered
+      if not is_credited(folder) {
+        expect exit_code != 0 and account_in("account").progress == progress
+      }
+    }
+
+    expect run_command(catching_up(folder)).exit_code == 0
+    power_loss()
+    expect paid_gems() == gems and guest_in(folder).status is :absorbed(_)
+    expect account_in("account").absorbed["g1"].catch_ups.size == 1
+  })
+}
+
+test "a catch-up is all or nothing, even if the second try fails too" with scenarios {
+  with_copies(() => check_all_or_nothing(catching_up("tablet"), reads: ["show account"]))
+}
+
+test "whatever fails, a copy that was credited never joins another account" with scenarios {
+  with_copies(() => {
+    commands = [
+      catching_up("tablet"),
+      "recover tablet account",
+      "merge tablet eero --rules rules.json",
+    ]
+    simulate(() => {
+      for command in commands { _ = run_command(command) }
+    })
+
+    power_loss()
+    _ = run_command(commands[1])
+    _ = run_command(commands[2])
+    expect is_credited("tablet") != is_credited("tablet", "eero")
+  })
+}
+
+// Another free copy, which shares the tablet's new receipts and has one of its own.
+fn write_laptop() {
+  var laptop = guest_in("tablet")
+  laptop.progress.purchases.swap_remove("G3")
+  laptop.progress.purchases["G7"] = "pouch"
+  write_guest("laptop", laptop)
+}
+
+test "wherever two copies' catch-ups stop, each can be recovered or finished" with scenarios {
+  with_copies(() => {
+    write_laptop()
+    (tablet, laptop) = (guest_in("tablet"), guest_in("laptop"))
+    run_until_write_fails(catching_up("tablet"), each(0..=4))
+    run_until_write_fails(catching_up("laptop"), each(0..=4))
+    if each(true, false) { recover_copy("laptop", laptop) }
+    recover_copy("tablet", tablet)
+
+    for folder in ["laptop", "tablet"] { expect run_command(catching_up(folder)).exit_code == 0 }
+    expect paid_gems() == 100 + 3 * 80 + 100
+    expect account_in("account").progress.balances["coins"].earned == 340
+  })
+}
+
+test "a folder that was copied while it was reserved is recovered by itself" with scenarios {
+  with_copies(() => {
+    tablet = guest_in("tablet")
+    run_until_write_fails(catching_up("tablet"), 2)
+    expect guest_in("tablet").status is :reserved(_)
+    expect run_command("merge tablet account --rules rules.json") == refused_as(copy_reason)
+
+    write_guest("twin", guest_in("tablet"))
+    expect run_command(each("recover tablet account", catching_up("tablet"))).exit_code == 0
+    expect run_command("recover twin account") == CommandResult { stdout: not_caught_up }
+    expect guest_in("twin") == tablet
+  })
+}
+
+test "no copy of the account frees a folder that another has caught up" with scenarios {
+  with_copies(() => {
+    // The backup is from before the first attempt, or from after it.
+    write_file("backup/save.json", joined_account)
+    run_until_write_fails(catching_up("tablet"), each(0..=4))
+    if each(false, true) {
+      write_file("backup/save.json", saves.encode(:account(account_in("account"))))
+    }
+
+    copies = ["account", "backup"]
+    run_until_write_fails(catching_up("tablet", each(copies)), each(0..=5))
+    if copies.any(folder => is_credited("tablet", folder)) {
+      for folder in copies { _ = run_command("recover tablet {folder}") }
+      expect run_command("merge tablet eero --rules rules.json") == refused_as(taken_reason)
+    }
+
+    // Nor is it stuck, or credited twice.
+    for folder in copies {
+      expect run_command(catching_up("tablet", folder)).exit_code == 0
+      expect paid_gems(folder) == 360
+    }
+  })
+}
+
+test "a catch-up at the same time as another command acts as if they took turns" with scenarios {
+  with_copies(() => {
+    write_laptop()
+    other = each(
+      catching_up("tablet"),
+      catching_up("laptop"),
+      catching_up("phone"),
+      "recover tablet account",
+      "merge tablet eero --rules rules.json",
+    )
+    check_concurrent(catching_up("tablet"), other, busy: ["is in use"])
+  })
+}
+
+test "whatever fails, copies that catch up at once credit each receipt once" with scenarios {
+  set_time_limit(120s)
+  with_copies(() => {
+    write_laptop()
+    copies = ["tablet", "laptop"]
+    before = copies.map(folder => guest_in(folder))
+    _ = simulate(() => tasks.map_index(2, index => run_command(catching_up(copies[index]))))
+    for index, folder in copies { recover_copy(folder, before[index]) }
+    for folder in copies { expect run_command(catching_up(folder)).exit_code == 0 }
+    expect paid_gems() == 100 + 3 * 80 + 100
+  })
+}
