@@ -10,9 +10,20 @@ import ./rules { Rules }
 // All that guests have brought to an account, including what the game has revoked since.
 pub data Brought { receipts: Set<Text> = Set(), rewards: Set<Text> = Set() }
 
-pub fn Brought.add(edit self, guest: Progress) {
-  @receipts.extend(guest.purchases.keys())
-  @rewards.add_all(guest.rewards)
+pub fn Brought.of(guest: Progress) -> Brought {
+  claim every receipt: Text { result.receipts.has(receipt) == guest.purchases.has(receipt) }
+
+  Brought { receipts: Set.of(guest.purchases.keys()), rewards: guest.rewards }
+}
+
+pub fn Brought.add(edit self, more: Brought) {
+  claim every name: Text {
+    @receipts.has(name) == ((old @receipts).has(name) or more.receipts.has(name))
+      and @rewards.has(name) == ((old @rewards).has(name) or more.rewards.has(name))
+  }
+
+  @receipts.add_all(more.receipts)
+  @rewards.add_all(more.rewards)
 }
 
 // No balance is lower, and no completed level, receipt or reward of the account is missing.

@@ -58,12 +58,71 @@ pub fn Absorption.has_taken(self, progress: Progress) -> Bool {
   @guest_progress == progress or @catch_ups.any(later => later.guest_progress == progress)
 }
 
+pub spec fn had_receipt(absorption: Absorption, receipt: Str) -> Bool {
+  absorption.guest_progress.purchases.has(receipt)
+    or any later in absorption.catch_ups { later.guest_progress.purchases.has(receipt) }
+}
+
+pub spec fn had_reward(absorption: Absorption, reward: Str) -> Bool {
+  absorption.guest_progress.rewards.has(reward)
+    or any later in absorption.catch_ups { later.guest_progress.rewards.has(reward) }
+}
+
+fn Absorption.brought(self) -> Brought {
+  claim every receipt: Text { result.receipts.has(receipt) == had_receipt(self, receipt) }
+  claim every reward: Text { result.rewards.has(reward) == had_reward(self, reward) }
+
+  var brought = Brought.of(@guest_progress)
+  for at, later in @catch_ups {
+    invariant every receipt: Text {
+      brought.receipts.has(receipt)
+        == (@guest_progress.purchases.has(receipt)
+          or any done in @catch_ups[..at] { done.guest_progress.purchases.has(receipt) })
+    }
+
+    invariant every reward: Text {
+      brought.rewards.has(reward)
+        == (@guest_progress.rewards.has(reward)
+          or any done in @catch_ups[..at] { done.guest_progress.rewards.has(reward) })
+    }
+
+    brought.add(Brought.of(later.guest_progress))
+  }
+
+  brought
+}
+
+pub spec fn was_brought_receipt(account: Account, receipt: Str) -> Bool {
+  any _, absorption in account.absorbed { had_receipt(absorption, receipt) }
+}
+
+pub spec fn was_brought_reward(account: Account, reward: Str) -> Bool {
+  any _, absorption in account.absorbed { had_reward(absorption, reward) }
+}
+
 // Returns the receipts and rewards of every folder that the account has taken, of any guest.
 pub fn Account.brought(self) -> Brought {
+  claim every receipt: Text {
+    result.receipts.has(receipt) == was_brought_receipt(self, receipt)
+  }
+
+  claim every reward: Text {
+    result.rewards.has(reward) == was_brought_reward(self, reward)
+  }
+
   var brought = Brought {}
   for _, absorption in @absorbed {
-    brought.add(absorption.guest_progress)
-    for later in absorption.catch_ups { brought.add(later.guest_progress) }
+    invariant every receipt: Text {
+      brought.receipts.has(receipt)
+        == any id, done in @absorbed { not _rest.has(id) and had_receipt(done, receipt) }
+    }
+
+    invariant every reward: Text {
+      brought.rewards.has(reward)
+        == any id, done in @absorbed { not _rest.has(id) and had_reward(done, reward) }
+    }
+
+    brought.add(absorption.brought())
   }
 
   brought

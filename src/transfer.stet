@@ -21,8 +21,8 @@ import ./folders { Pair, WriteFailed, has_write_failed }
 import ./merge { Report }
 import ./rules { Conflict, Rules }
 import ./safety {
-  belongs_to, expects, has_absorbed, has_whole, is_recoverable, is_unchanged, leaves_others_alone,
-  may_save_account,
+  belongs_to, catches_up, expects, has_absorbed, has_whole, is_bound, is_catching_up,
+  is_recoverable, is_unchanged, leaves_others_alone, may_save_account,
 }
 import ./saves { Absorption, Account, CatchUp, Guest, Owner, Reservation }
 import ./standing { Refusal }
@@ -47,7 +47,9 @@ fn with_guest(rules: Rules, guest: Guest, account: Account) -> Account {
   claim succeeds == merge.can_combine(rules, account.progress, guest.progress)
   claim if succeeds { is_fair(rules, result, account, guest) }
   claim if succeeds {
-    has_whole(result, guest) and leaves_others_alone(account, result, guest)
+    has_whole(result, guest)
+      and leaves_others_alone(account, result, guest)
+      and result.absorbed[guest.id].expecting.is_empty()
   }
 
   merged = merge.combine(rules, account.progress, guest.progress)
@@ -82,6 +84,10 @@ fn absorbing(
 
 // Returns a token that none of the guest's catch-ups is using.
 fn new_token(pair: Pair) -> Text {
+  claim if pair.account.absorbed.get(pair.guest.id) is some(absorption) {
+    not absorption.expecting.has(result)
+  }
+
   loop {
     token = "{uuid.v4(Random.bytes(16))}"
     absorption = pair.account.absorbed.get(pair.guest.id) else return token
@@ -121,6 +127,8 @@ fn forbid_release(edit pair: Pair) {
 fn release(edit pair: Pair) {
   proved require pair.guest.status is :free
     or (belongs_to(pair.guest, pair.account.id) and expects(pair.account, pair.guest))
+  proved require not has_absorbed(pair.account, pair.guest)
+    or is_catching_up(pair.guest, pair.account)
 
   pair.save_guest(Guest { ..pair.guest, status: :free })
 
@@ -165,7 +173,7 @@ spec fn is_outcome(rules: Rules, outcome: Outcome, guest: Guest, account: Accoun
 pub fn preview(rules: Rules, guest: Guest, account: Account) -> Outcome {
   claim succeeds
     == if has_absorbed(account, guest) {
-      belongs_to(guest, account.id) and has_whole(account, guest)
+      is_bound(guest, account) and has_whole(account, guest)
     } else {
       not is_taken(guest, account) and can_absorb(rules, guest, account)
     }
@@ -240,16 +248,65 @@ pub fn join(rules: Rules, edit pair: Pair) -> Outcome {
 // The account's save after a catch-up. There's no report if it gained nothing.
 pub data CaughtUp { guest_id: Text, account: Account, report: Report? }
 
+// The account has the progress that `catch_up.combine` works out, and its newest record has the
+// report. With nothing new, it gains no progress and no report.
+spec fn is_caught_up(rules: Rules, outcome: CaughtUp, guest: Guest, account: Account) -> Bool {
+  outcome.guest_id == guest.id
+    and catch_up.combine(rules, account.progress, account.brought(), guest.progress) returns merged
+    and if catch_up.has_gains(merged.report) {
+      identical(outcome.account.progress, merged.progress)
+        and identical(outcome.report, merged.report)
+    } else {
+      identical(outcome.account.progress, account.progress) and outcome.report is none
+    }
+}
+
+// The guest's record gains this folder and its report, unless it has nothing to add to them.
+spec fn is_recorded(outcome: CaughtUp, guest: Guest, account: Account) -> Bool {
+  account.absorbed.get(guest.id) is some(before)
+    and outcome.account.absorbed.get(guest.id) is some(after)
+    and safety.keeps_history(before, after)
+    and identical(after.expecting, before.expecting)
+    and if after.catch_ups.size == before.catch_ups.size {
+      outcome.report is none
+    } else {
+      after.catch_ups.size == before.catch_ups.size + 1
+        and identical(after.catch_ups[before.catch_ups.size].report, outcome.report)
+    }
+}
+
 fn with_catch_up(rules: Rules, guest: Guest, account: Account) -> CaughtUp {
-  is_recorded = standing.of_catch_up(guest, account) is :committed
+  claim succeeds
+    == (has_absorbed(account, guest)
+      and not is_taken(guest, account)
+      and catch_up.can_combine(rules, account.progress, account.brought(), guest.progress))
+
+  claim if succeeds {
+    is_caught_up(rules, result, guest, account) and is_recorded(result, guest, account)
+  }
+
+  claim if succeeds {
+    result.account.id == account.id
+      and has_whole(result.account, guest)
+      and leaves_others_alone(account, result.account, guest)
+      and catch_up.loses_nothing(result.account.progress, account.progress)
+      and safety.repeats_nothing(account, result.account)
+  }
+
+  is_known = standing.of_catch_up(guest, account) is :committed
   merged = catch_up.combine(rules, account.progress, account.brought(), guest.progress)
-  report: Report? = if catch_up.has_gains(merged.report) { merged.report } else { none }
-  if is_recorded and report is none { return CaughtUp { guest_id: guest.id, account, report } }
+  var outcome = CaughtUp { guest_id: guest.id, account, report: none }
+  if catch_up.has_gains(merged.report) {
+    outcome.account.progress = merged.progress
+    outcome.report = merged.report
+  } else if is_known {
+    return outcome
+  }
 
   // A folder with nothing new is recorded too, so that `merge` can tell if it changes again.
-  var combined = Account { ..account, progress: merged.progress }
-  combined.absorbed[guest.id].catch_ups.push(CatchUp { guest_progress: guest.progress, report })
-  CaughtUp { guest_id: guest.id, account: combined, report }
+  record = CatchUp { guest_progress: guest.progress, report: outcome.report }
+  outcome.account.absorbed[guest.id].catch_ups.push(record)
+  outcome
 }
 
 // Works out what `make_catch_up` would do, and refuses what it would refuse.
@@ -259,12 +316,55 @@ pub fn preview_catch_up(
   account: Account,
   max_bytes: Int = json.max_size,
 ) -> CaughtUp {
+  claim succeeds
+    == (with_catch_up(rules, guest, account) returns outcome
+      and saves.encode(:account(outcome.account)).size <= max_bytes)
+
+  claim if succeeds {
+    with_catch_up(rules, guest, account) returns outcome and identical(result, outcome)
+  }
+
   outcome = with_catch_up(rules, guest, account)
   check_size(outcome.account, max_bytes)
   outcome
 }
 
 pub fn make_catch_up(rules: Rules, edit pair: Pair) -> CaughtUp {
+  // What's reported is what was saved.
+  claim if succeeds {
+    identical(result.account, pair.account)
+      and is_complete(pair)
+      and has_whole(pair.account, pair.guest)
+  }
+
+  // It does just what the preview says, unless a write fails, and refuses what the preview does.
+  claim if preview_catch_up(rules, old pair.guest, old pair.account) returns previewed {
+    if succeeds { identical(result, previewed) } else { fails WriteFailed }
+  }
+
+  claim if preview_catch_up(rules, old pair.guest, old pair.account) fails {
+    fails and Pair.save_guest never called and Pair.save_account never called
+  }
+
+  claim (fails WriteFailed) == has_write_failed()
+  claim succeeds or fails WriteFailed or folders.SaveFile.replace never called
+
+  // Even if it's cut short, each write of the account either adds a token, or commits what was
+  // previewed for a folder that can't be released afterward.
+  claim before Pair.save_account(saved, now) {
+    safety.adds_token(old pair.account, now, saved.guest)
+      or (preview_catch_up(rules, old pair.guest, old pair.account) returns previewed
+        and identical(now, previewed.account)
+        and is_bound(saved.guest, now))
+  }
+
+  // A reserved folder only gets a token that this run drew, as in `join`.
+  claim before Pair.save_account(saved, _) {
+    if saved.guest.status is :reserved(reservation) {
+      any new_token returned token { token == reservation.token }
+    }
+  }
+
   // Any refusal comes before the first write.
   outcome = preview_catch_up(rules, pair.guest, pair.account)
   match standing.of_catch_up(pair.guest, pair.account) {
@@ -276,7 +376,10 @@ pub fn make_catch_up(rules: Rules, edit pair: Pair) -> CaughtUp {
     :committed | :unrecorded => forbid_release(edit pair)
   }
 
-  commit(edit pair, outcome.account)  // That's from before the token was added, so it ends it.
+  prove catches_up(pair.account, outcome.account, pair.guest)
+
+  // The outcome is from before the token was added, so the commit ends that token and no other.
+  commit(edit pair, outcome.account)
   outcome
 }
 
@@ -287,13 +390,14 @@ pub type Recovery =
   | finished(Outcome)
 
 spec fn describes(recovery: Recovery, was: Pair) -> Bool {
-  spec is_in = has_absorbed(was.account, was.guest)
+  spec is_in = is_bound(was.guest, was.account)
+  spec is_copy = has_absorbed(was.account, was.guest) and not is_in
   spec was_begun = was.guest.status is not :free or was.account.expecting.has(was.guest.id)
 
   match recovery {
-    :nothing_to_do(id) => id == was.guest.id and not is_in and not was_begun
-    :released(id) => id == was.guest.id and not is_in and was_begun
-    :not_caught_up(id) => id == was.guest.id and is_in
+    :nothing_to_do(id) => id == was.guest.id and not is_in and not is_copy and not was_begun
+    :released(id) => id == was.guest.id and not is_in and not is_copy and was_begun
+    :not_caught_up(id) => id == was.guest.id and is_copy
     :finished(outcome) => outcome.guest_id == was.guest.id
       and is_in
       and not outcome.is_new
@@ -301,11 +405,14 @@ spec fn describes(recovery: Recovery, was: Pair) -> Bool {
   }
 }
 
-// Needs no rules, since a merge that's finished here has been worked out and committed already.
+// Needs no rules, since a merge or catch-up that's finished here has been worked out and committed
+// already.
 pub fn recover(edit pair: Pair) -> Recovery {
   // No reservation is left, and recovery never changes what an account has.
   claim if succeeds {
-    if has_absorbed(old pair.account, old pair.guest) {
+    if is_catching_up(old pair.guest, old pair.account) {
+      pair.guest.status is :free
+    } else if has_absorbed(old pair.account, old pair.guest) {
       is_complete(pair)
     } else {
       pair.guest.status is :free and not pair.account.expecting.has(pair.guest.id)
@@ -319,7 +426,8 @@ pub fn recover(edit pair: Pair) -> Recovery {
   claim if succeeds { describes(result, old pair) }
 
   // It accepts whatever a kill can leave of this account's guest, and refuses all else unwritten.
-  claim if is_recoverable(old pair.guest, old pair.account)
+  claim if (is_recoverable(old pair.guest, old pair.account)
+        or is_catching_up(old pair.guest, old pair.account))
       and not is_taken(old pair.guest, old pair.account) {
     succeeds or fails WriteFailed
   } else {
