@@ -1,5 +1,5 @@
 #!/usr/bin/env python3
-"""Checks that the work of a merge grows in step with its files, whatever their shape."""
+"""Checks that the work of a merge or a catch-up grows in step with its files, whatever their shape."""
 import json
 import os
 import subprocess
@@ -76,18 +76,55 @@ SHAPES = [
 ]
 
 
+def new_rewards_of_an_item_each(names):
+    return {"balances": {name: {"earned": 1} for name in names}}, {"rewards": names}, {
+        "currencies": dict.fromkeys(names, "sum"),
+        "rewards": {name: {name: 1} for name in names},
+    }
+
+
+def receipts_for_one_product_of_many_items(names):
+    return {}, {"purchases": dict.fromkeys(names, "pack")}, {
+        "currencies": dict.fromkeys(names, "sum"),
+        "purchases": {"pack": {"kind": "consumable", "gives": dict.fromkeys(names, 1)}},
+    }
+
+
+# A catch-up needs rules for more, so it has shapes of its own.
+CATCH_UP_SHAPES = [
+    new_rewards_of_an_item_each,
+    receipts_for_one_product_of_many_items,
+    refunds_of_an_item_each,
+    receipts_for_one_refund_of_many_items,
+    shared_receipts,
+    levels_of_a_statistic_each,
+    one_level_of_many_statistics,
+]
+
+
 def write(path, value):
     os.makedirs(os.path.dirname(path), exist_ok=True)
     with open(path, "w") as file:
         json.dump(value, file)
 
 
-def cpu_seconds(shape, count):
-    account, guest, rules = shape([f"name {n}" for n in range(count)])
-    write("account/save.json", {"kind": "account", "id": "account", "progress": account})
+# A record of a guest that joined, and then caught up once for each name.
+def history(names):
+    report = dict.fromkeys(
+        ["levels", "new_purchases", "shared_purchases", "refunds", "duplicate_rewards", "balances"], {}
+    )
+    catch_ups = [{"guest_progress": {"purchases": {f"revoked {name}": name}}} for name in names]
+    return {"guest_progress": {}, "report": {**report, "new_rewards": []}, "catch_ups": catch_ups}
+
+
+def cpu_seconds(verb, shape, count):
+    names = [f"name {n}" for n in range(count)]
+    account, guest, rules = shape(names)
+    absorbed = {"guest": history(names)} if verb == "catch-up" else {}
+    write("account/save.json", {"kind": "account", "id": "account", "progress": account, "absorbed": absorbed})
     write("guest/save.json", {"kind": "guest", "id": "guest", "progress": guest})
     write("./rules.json", rules)
-    command = [os.environ["PROGRAM"], "merge", "guest", "account", "--rules", "rules.json"]
+    command = [os.environ["PROGRAM"], verb, "guest", "account", "--rules", "rules.json"]
     merging = subprocess.Popen(command, stdout=subprocess.DEVNULL)
     _, status, usage = os.wait4(merging.pid, 0)
     assert status == 0
@@ -95,10 +132,11 @@ def cpu_seconds(shape, count):
 
 
 too_slow = []
-for shape in SHAPES:
-    growth = cpu_seconds(shape, LARGE) / cpu_seconds(shape, SMALL)
-    print(f"{shape.__name__}: {growth:.0f} times as long")
-    if growth > MOST_GROWTH:
-        too_slow.append(shape.__name__)
+for verb, shapes in [("merge", SHAPES), ("catch-up", CATCH_UP_SHAPES)]:
+    for shape in shapes:
+        growth = cpu_seconds(verb, shape, LARGE) / cpu_seconds(verb, shape, SMALL)
+        print(f"{verb}, {shape.__name__}: {growth:.0f} times as long")
+        if growth > MOST_GROWTH:
+            too_slow.append((verb, shape.__name__))
 
 assert not too_slow, too_slow

@@ -1,5 +1,6 @@
 #!/bin/sh
-# Sends the built program SIGKILL at each write, sync and rename of a merge, and then recovers.
+# Sends the built program SIGKILL at each write, sync and rename of a merge and of a catch-up,
+# and then recovers.
 set -e
 example=$(dirname "$0")/../example
 if ! strace -o /dev/null true 2> /dev/null; then
@@ -25,20 +26,22 @@ merge account
 
 # Each kill is a system call, which call of it, and the state that recovery has to leave. The third
 # rename is the commit, and each rename has a sync before it and one after.
-for kill in \
-  pwrite64:1:before pwrite64:2:before pwrite64:3:before pwrite64:4:after \
-  /^rename:1:before /^rename:2:before /^rename:3:before /^rename:4:after \
-  fsync:1:before fsync:2:before fsync:3:before fsync:4:before \
+kills='
+  pwrite64:1:before pwrite64:2:before pwrite64:3:before pwrite64:4:after
+  /^rename:1:before /^rename:2:before /^rename:3:before /^rename:4:after
+  fsync:1:before fsync:2:before fsync:3:before fsync:4:before
   fsync:5:before fsync:6:after fsync:7:after fsync:8:after
-do
-  echo "$kill"
+'
+
+# Runs the command $1 until the kill $2, and sets $state.
+run_until_killed() {
+  echo "$1 $2"
   IFS=: read -r call count state <<END
-$kill
+$2
 END
-  reset
   code=0
   strace -f -o /dev/null -e "inject=$call:signal=KILL:when=$count" \
-    "$PROGRAM" merge guest account --rules rules.json || code=$?
+    "$PROGRAM" "$1" guest account --rules rules.json || code=$?
   test "$code" = 137
 
   if ! "$PROGRAM" show guest | grep -qF 'free to play'; then
@@ -46,12 +49,55 @@ END
     merge eero || code=$?
     test "$code" = 1
   fi
+}
 
+for kill in $kills; do
+  reset
+  run_until_killed merge "$kill"
   "$PROGRAM" recover guest account > /dev/null
   "$PROGRAM" show guest | diff "guest.$state" -
   "$PROGRAM" show account | diff "account.$state" -
 
   merge account
+  "$PROGRAM" show account | diff account.after -
+  test "$(ls -A guest)" = save.json
+  test "$(ls -A account)" = save.json
+done
+
+catch_up() { "$PROGRAM" catch-up guest account --rules rules.json > /dev/null; }
+
+# Leaves a free copy of an absorbed guest, with a new receipt.
+reset_to_copy() {
+  reset
+  merge account
+  sed 's/"GPA.2002"/"GPA.2003"/' "$example/guest/save.json" > guest/save.json
+}
+
+reset_to_copy
+"$PROGRAM" show guest > guest.before
+"$PROGRAM" show account > account.before
+catch_up
+"$PROGRAM" show guest > guest.after
+"$PROGRAM" show account > account.after
+grep -qF 'gems: 35 earned, 280 paid' account.after
+
+for kill in $kills; do
+  reset_to_copy
+  run_until_killed catch-up "$kill"
+  code=0
+  "$PROGRAM" recover guest account > answer 2>&1 || code=$?
+  case $kill in
+    # Until the first rename, the saves show no catch-up.
+    pwrite64:1:* | /^rename:1:* | fsync:1:*) expected=1 words="isn't caught up" ;;
+    *:before) expected=0 words="The catch-up wasn't made." ;;
+    *:after) expected=0 words='had already joined' ;;
+  esac
+  test "$code" = "$expected"
+  grep -qF "$words" answer
+  "$PROGRAM" show guest | diff "guest.$state" -
+  "$PROGRAM" show account | diff "account.$state" -
+
+  catch_up
   "$PROGRAM" show account | diff account.after -
   test "$(ls -A guest)" = save.json
   test "$(ls -A account)" = save.json

@@ -32,9 +32,9 @@ write_save("account", 0)
 write_save("guest", COUNT // 2)
 write("./rules.json", {
     "levels": {"attempts": "sum"},
-    "purchases": {"pouch": {"kind": "consumable"}},
+    "purchases": {"pouch": {"kind": "consumable", "gives": {"coin 0": 2}}},
     "currencies": {f"coin {n}": "sum" for n in range(CURRENCIES)},
-    "rewards": {f"reward {n}": {f"coin {n % CURRENCIES}": 3} for n in range(COUNT)},
+    "rewards": {f"reward {n}": {f"coin {n % CURRENCIES}": 3} for n in range(2 * COUNT)},
 })
 
 previewed = run("preview", "guest", "account", "--rules", "rules.json", "--json")
@@ -50,3 +50,20 @@ for part in ["levels", "purchases", "rewards"]:
 assert sum(level["stats"]["attempts"] for level in progress["levels"].values()) == 2 * COUNT
 duplicated = 3 * (COUNT // 2 // CURRENCIES)
 assert list(progress["balances"].values()) == [{"earned": 200 - duplicated, "paid": 14}] * CURRENCIES
+
+# A copy of the guest, half of whose levels, purchases and rewards are new.
+write_save("guest", COUNT)
+catch_up = ["catch-up", "guest", "account", "--rules", "rules.json"]
+gains = run(*catch_up, "--preview").split(b"\n", 1)[1]
+assert run(*catch_up).endswith(gains)
+assert run(*catch_up) == b"Guest guest has nothing new for account account.\n"
+assert run("recover", "guest", "account").endswith(explanation)
+assert run("show", "account").endswith(gains)
+with open("account/save.json") as file:
+    progress = json.load(file)["progress"]
+
+for part in ["levels", "purchases", "rewards"]:
+    assert len(progress[part]) == 2 * COUNT
+assert sum(level["stats"]["attempts"] for level in progress["levels"].values()) == COUNT * 5 // 2
+assert progress["balances"].pop("coin 0") == {"earned": 200, "paid": 14 + COUNT}
+assert list(progress["balances"].values()) == [{"earned": 200, "paid": 14}] * (CURRENCIES - 1)
