@@ -209,6 +209,7 @@ fn changed_levels(
 
   var changes = Map<Text, LevelChange>()
   for name, _ in guest {
+    // A level that has had its turn is either reported or unchanged.
     invariant every done, _ in guest {
       _rest.has(done) or changes.has(done) or account.get(done) == now.get(done)
     }

@@ -1,6 +1,7 @@
 // Says which writes of a save are safe, and proves that no series of them puts a guest in two
 // accounts, or leaves one that can't be recovered. src/folders.stet requires this of every write. A
-// kill only cuts such a series short, so the rules hold wherever the program is killed.
+// kill only cuts such a series short, so the rules hold wherever the program is killed. The last
+// three proofs are about catch-ups, and allow for any number of copies of a guest.
 import ./catch_up
 import ./merge { loses_nothing }
 import ./saves { Absorption, Account, Guest, was_brought_receipt, was_brought_reward }
@@ -52,8 +53,8 @@ pub spec fn is_catching_up(guest: Guest, account: Account) -> Bool {
 }
 
 // A guest's progress never changes. It's only reserved for an account that expects it. Only that
-// account may release it, if it doesn't have its progress, or mark it as absorbed, if it does. Its
-// token is only replaced by a copy of the account that couldn't have released it anyway.
+// account may release it, if it hasn't committed, or mark it as absorbed, if it has its progress.
+// Its token is only replaced by a copy of the account that couldn't have released it anyway.
 pub spec fn may_save_guest(was: Guest, now: Guest, account: Account) -> Bool {
   spec is_allowed = match now.status {
     :free => (was.status is :free or expects(account, was))
@@ -143,7 +144,7 @@ pub spec fn leaves_others_alone(was: Account, now: Account, guest: Guest) -> Boo
   }
 }
 
-// Short of a commit, the guest's token may only change while the guest is free.
+// Short of a commit, the guest's tokens may only change while the guest is free.
 pub spec fn may_save_account(was: Account, now: Account, guest: Guest) -> Bool {
   spec keeps_token = now.expecting.get(guest.id) == was.expecting.get(guest.id)
 
