@@ -76,6 +76,6 @@ the limits in README.md, and the rule on backups below.
   for a merge.
 - `recover` answers for a catch-up that was committed as it does afterward: the guest had already
   joined. `show` has the catch-up's explanation.
-- A catch-up that's killed before its commit leaves its token in the account, even after `recover`,
-  since another copy may be reserved under it. Its only effect is that `recover` tells a free copy of
-  that guest that the catch-up wasn't made, and doesn't refuse it.
+- A killed catch-up's token stays in the account even after `recover`, since another copy may be
+  reserved under it. Its only effect is that `recover` tells any free copy of that guest that the
+  catch-up wasn't made, and doesn't refuse it.

@@ -11,8 +11,9 @@ killed at any moment, and the two folders may be on different disks. It runs on 
     ../main preview guest account --rules rules.json          # explains, and changes nothing
     ../main preview guest account --rules rules.json --json   # prints the combined save
     ../main merge guest account --rules rules.json
-    ../main recover guest account    # after a kill: finishes the merge, or releases the guest
-    ../main show account             # what a save holds, and its past merges
+    ../main catch-up guest account --rules rules.json         # if it was played on; has --preview
+    ../main recover guest account    # after a kill: finishes the work, or releases the guest
+    ../main show account             # what a save holds, and its past merges and catch-ups
 
 [example/explanation.txt](example/explanation.txt) has the whole explanation. Here both saves had
 collected 600 coins of rewards, and had spent most of them:
@@ -23,8 +24,8 @@ collected 600 coins of rewards, and had spent most of them:
 
 | Exit code | Meaning |
 |-|-|
-| 0 | Done. Running `merge` or `recover` again is harmless. |
-| 1 | Refused, with nothing changed: the guest is another account's, a rule is missing, or a folder is in use. |
+| 0 | Done. Running `merge`, `catch-up` or `recover` again is harmless. |
+| 1 | Refused, with nothing changed: the guest is another account's or needs the other of `merge` and `catch-up`, a rule is missing, or a folder is in use. |
 | 2 | A wrong command line, or a file that can't be read. Nothing was changed. |
 | 3 | A write failed. Run `recover`. |
 | 4 | The work was done, but its output was lost. `show` prints the explanation again. |
@@ -41,7 +42,8 @@ Each folder has a `save.json`, like [the guest's](example/guest/save.json) and
 The game has to give each save its own `id`, hold an `flock` on the folder while it runs, and keep
 the fields that savemerge adds: a guest's `status`, and an account's `expecting` and `absorbed`. It
 mustn't play a guest whose `status` is `reserved` or `absorbed`. It mustn't credit currency for a
-receipt that it restores, since a merge adds both saves' paid balances in full.
+receipt that it restores, since a merge adds both saves' paid balances in full. It has to record every
+statistic for a win, since a statistic that only a failed try has is kept.
 
 ## Rules
 See [example/rules.json](example/rules.json).
@@ -49,7 +51,7 @@ See [example/rules.json](example/rules.json).
 | Section | For each | The rule |
 |-|-|-|
 | `levels` | statistic | Keep the `highest`, the `lowest` or the `sum`. If just one save completed the level, `highest` and `lowest` keep that save's value. |
-| `purchases` | product | `consumable`, or `permanent` with a `refund` for a player who paid in both saves. |
+| `purchases` | product | `consumable`, or `permanent` with a `refund` for a player who paid in both saves. Either may have `gives`, such as `{"gems": 80}`, which only a catch-up uses. |
 | `currencies` | currency or item | Keep the `sum` or the `highest` of the earned parts. Paid parts are always added. |
 | `rewards` | one-time reward | What it gives. If both saves have it, one copy comes out of the earned sum, down to zero. The rest is forgiven. |
 
@@ -57,6 +59,36 @@ A permanent product is refunded when the account has a receipt for it and the gu
 the account doesn't have, whatever receipts they share. There's one refund for each product in a
 merge. If the account already holds all of the guest's receipts for the product, there's no refund,
 even for a player who paid twice, since the saves can't show whether one was given before.
+
+## Catching up
+A guest's game may be played on after it has joined, as a copy on another device, or a payment may
+clear late. `merge` refuses such a folder, and `catch-up` takes it, if it's free or this account's and
+the account has absorbed its guest id, and refuses any other. `--preview` explains the catch-up, and changes nothing.
+
+The folder's balances are ignored, since the saves can't show how much of them was counted. A receipt
+or reward is *new* if the account doesn't hold it and no guest has brought it there before, so one
+that the game revoked stays gone.
+
+| What comes over | How | It needs a rule for |
+|-|-|-|
+| New receipts | Each credits what its product `gives`, as paid. They earn refunds as in a merge. | each one's product, with `gives` if it's consumable |
+| New rewards | What they give, in total, meets the earned balance by its rule. Nothing is taken back. | each one |
+| Levels | As in a merge, except that a `sum` which the account has stays as it is. | each statistic whose two values differ |
+
+Each credited balance needs a rule too. A missing rule, a receipt for two products, or a total or a
+save that's too large refuses the catch-up.
+
+### What it leaves behind
+- **The folder** is marked as absorbed, even if nothing was new, and keeps its progress. Until that
+  changes, `merge` and `recover` answer that it had already joined, with the merge's explanation.
+- **The account** has one more entry in `absorbed.GUEST.catch_ups`, with the folder's
+  `guest_progress` and, if the account gained anything, the `report` that `show` prints. So it grows
+  by about the folder's size each time. A folder that it has taken already, and that has nothing new,
+  adds no entry.
+- **A kill** before the commit may leave a token in `absorbed.GUEST.expecting`, which stays there.
+
+An account with neither field is written just as before. Earlier versions of savemerge refuse one that
+has them, and refuse rules that have `gives`.
 
 ## How it survives a kill
 With both folders locked, a merge makes four writes. Each is one rename, and is synced before the
@@ -69,30 +101,48 @@ next begins.
 | 3. The account takes the combined progress, and the explanation | finishes the transfer |
 | 4. The guest is marked as absorbed | prints the explanation |
 
+A catch-up of a free folder makes the same four writes, and each copy has its own token. After a kill
+at 1 or 2, `recover` says that the catch-up wasn't made, and the folder is free. After 3 or 4, it says
+that the guest had already joined. A folder that's the account's already is never released: it's just
+written again, in place of 1 and 2. If a kill leaves no sign of the catch-up, the folder is as it was,
+and `recover` refuses it with 1 and names `catch-up`. Wherever the kill fell, running `catch-up` again
+finishes the work.
+
 ## Limits
 The two folders are the only record, so:
 - **A copy of the guest's folder** from before the merge looks like another free guest to a
-  *different* account. The account that absorbed the original refuses it. If the copy is merged
-  first, that account refuses the real guest, with whatever it has bought since. `recover` with an
-  old copy leaves the real guest reserved until it's merged.
-- **A copy of the account that's taken in the middle of a merge,** by a program that ignores the
-  lock, can't be told from the real one. If that merge is killed after its commit and `recover` is
+  *different* account. That lasts until it's caught up. If the copy is merged first, the real guest
+  has to be caught up. After a killed merge, `recover` with an old copy leaves the real guest
+  reserved until it's merged.
+- **A catch-up doesn't bring** coins that were earned by play, currency with no new receipt, or more
+  attempts at a level that the account has counted. Nor does it take off what the folder has spent.
+- **A copy of the account that's taken in the middle of a merge or a catch-up,** by a program that ignores the
+  lock, can't be told from the real one. If that run is killed after its commit and `recover` is
   given the copy, it frees a guest that the real account has.
 - **If the game drops an account's `absorbed` field,** that looks like a restored backup, and the
-  guest can be added to it a second time.
+  guest can be added to it a second time. If it drops `catch_ups`, what was revoked can come back.
 - **If the account's folder is lost while the guest is reserved,** the guest can only be merged into
   a save with that account's id. There's no forced release, since the account may have committed.
 
 ## What's proved, and what's tested
 Proved of every write, and so wherever a kill falls between them (src/safety.stet):
 - **A guest goes into at most one account, once.**
-- **No receipt, paid balance or completed level is lost** from either save.
+- **A merge loses no receipt, paid balance or completed level** from either save.
 - **An interrupted merge stays recoverable.** One guest's merge or recovery never touches another
   guest's unfinished merge, record or explanation.
 
 The first and last of those assume distinct ids, and that nothing but savemerge changes a reserved
 or absorbed guest or the fields that it adds, or copies a save. The limits above, and NOTES.md's
 rule on backups, say what happens with copies.
+
+Proved of every write too, however many copies of a guest there are:
+- **A catch-up never lowers a balance,** or loses a completed level, receipt or reward of the account.
+- **A catch-up adds no receipt or reward that a guest has brought before.** The write that credits a
+  folder also records it, and no write drops such a record or changes its explanation.
+- **A copy that has been caught up is never released, and joins no other account.** That assumes one
+  copy of the account, and that no token is drawn twice.
+- **One copy's catch-up or recovery never spoils another's.** A catch-up's token only ends with a
+  commit under that token.
 
 Proved of the combined save (src/merge.stet):
 - **A reward that's in both saves counts once,** as the table of rules says, and no balance is below
@@ -106,6 +156,13 @@ Proved of the combined save (src/merge.stet):
 - **The explanation that's saved is true.** It has each of the guest's levels and receipts, each new
   or duplicate reward, each refund and each balance, with the values from before and after.
 
+Proved of what a catch-up works out (src/catch_up.stet):
+- **Just the new receipts and rewards are added, and each is credited once,** with the refunds that
+  are due, as the table for catching up says. Every other balance stays as it was.
+- Levels follow that table, and a failed try never replaces a win.
+- **The explanation that's saved is true,** and has just the changed levels, the new receipts, refunds
+  and rewards, and the credited balances. If there's none, the account's progress is as it was.
+
 Proved of the commands, once the saves and the rules have been read (src/transfer.stet,
 src/main.stet):
 - **A merge commits just the save that the preview gives** for the same saves and rules, even if
@@ -113,9 +170,12 @@ src/main.stet):
 - **A valid merge is accepted,** and only a write that fails can stop it. It's refused only if the
   guest is another account's, is a copy of an absorbed one or has changed since it was absorbed, a
   rule that's needed is missing, a receipt is for two products, or a total or the save is too large.
-- **Recovery accepts whatever a kill has left** of this account's guest, if no save has been copied,
-  and only a write that fails can stop it. It leaves the guest absorbed if the account has it, and
-  otherwise free, and says which. It never changes the account's progress or its explanations.
+- **A catch-up commits just what its preview gives,** and `--preview` never writes a save. It's
+  refused only for the reasons under "Catching up", and otherwise only a write that fails can stop it.
+- **Recovery accepts whatever a killed merge has left** of this account's guest, if no save has been
+  copied, and any folder whose catch-up has a token or was committed. Only a write that fails can stop
+  it. It leaves the folder absorbed if that was committed, and otherwise free, and says which. It never
+  changes the account's progress or its explanations.
 - A reserved guest is only committed under a token that the same run drew.
 - Exit codes 1 and 2 mean that no save was written, and 3 that a write failed. Apart from `--help`,
   0 means that the command was carried out and its output was printed. A command that was carried out
@@ -128,15 +188,15 @@ The proofs stop at the calls that lock, read and replace a file, at the JSON, an
 are printed. So these are only tested:
 - That each write is atomic and durable, that a step which a killed run never synced isn't built on,
   and that the locks keep runs apart. Simulations try kills, power cuts, disk errors and races at
-  the file operations, with two guests and with two accounts. test/kill.sh kills the built program
-  at each write, sync and rename.
+  the file operations, with two guests, two copies of one, and two accounts. test/kill.sh kills the
+  built program at each write, sync and rename of a merge and of a catch-up.
 - That a save reads back as it was written, that valid files are read and damaged ones refused, and
   that each command uses the folders and rules that it was given.
 - That each token that's drawn is new, and that a copy of the account from before or between
-  attempts can't release a guest that another copy has.
-- Putting the saved explanation into words, and the messages.
-- Size. Saves with 100,000 levels, purchases and rewards each merge in about a second, and the time
-  grows in step with the files, for each of the shapes in test/growth.py.
+  attempts can't release a guest that another copy has absorbed or caught up.
+- Putting the saved explanation into words, the order of its lines, and the messages.
+- Size. Saves with 100,000 levels, purchases and rewards each merge in under two seconds and catch up
+  in about three, and the time grows in step with the files, for each of the shapes in test/growth.py.
 
 Checked on every run: a save has no negative amount and no unknown or repeated field, and hasn't
 been changed since it was read by a program that ignores the lock.
