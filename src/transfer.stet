@@ -97,6 +97,7 @@ fn new_token(pair: Pair) -> Text {
 
 fn reserve(edit pair: Pair) {
   proved require pair.guest.status is :free
+  claim fails == has_write_failed()
 
   token = new_token(pair)
   var account = pair.account
@@ -118,6 +119,7 @@ fn reserve(edit pair: Pair) {
 // expects, this one included, and from then on it can only be finished.
 fn forbid_release(edit pair: Pair) {
   proved require belongs_to(pair.guest, pair.account.id), not expects(pair.account, pair.guest)
+  claim fails == has_write_failed()
 
   var guest = pair.guest
   if edit guest.status is :reserved(reservation) { reservation.token = new_token(pair) }
@@ -129,6 +131,7 @@ fn release(edit pair: Pair) {
     or (belongs_to(pair.guest, pair.account.id) and expects(pair.account, pair.guest))
   proved require not has_absorbed(pair.account, pair.guest)
     or is_catching_up(pair.guest, pair.account)
+  claim fails == has_write_failed()
 
   pair.save_guest(Guest { ..pair.guest, status: :free })
 
@@ -142,6 +145,7 @@ fn release(edit pair: Pair) {
 fn commit(edit pair: Pair, combined: Account) {
   proved require belongs_to(pair.guest, pair.account.id), has_whole(combined, pair.guest)
   proved require may_save_account(pair.account, combined, pair.guest)
+  claim fails == has_write_failed()
 
   pair.save_account(combined)
   pair.save_guest(Guest { ..pair.guest, status: :absorbed(Owner { account: pair.account.id }) })
