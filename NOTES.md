@@ -1,12 +1,13 @@
 # Notes
 
 ## Open questions
-1. **Should `recover` exit with 0 after a catch-up that left no trace?** If the kill came before the
-   first write, or the folder was already this account's and the kill came before the commit, the
-   saves look as if no catch-up had been tried. `recover` then gives its refusal of a copy or of a
-   changed guest. That says that the folder isn't caught up and names `catch-up`, but exits with 1.
-2. **Should a merge leave out what the game has revoked, as a catch-up does?** It doesn't, since the
-   ticket leaves `merge` alone. So another guest that has a revoked receipt brings it back.
+1. **Should a cap drop what was paid for?** The ticket drops the excess "starting with what was
+   earned", but rule 2 says that I never lose anything that I paid for. The rule is kept: only earned
+   amounts are dropped, so a player who paid for two hats still has two.
+2. **Should a cap lower what the account had before a catch-up?** Rule 10 says that a catch-up never
+   lowers a balance, and that has always covered the earned part as well as the paid. The rule is
+   kept: a catch-up only drops what its own rewards add. So an account that's over a cap stays over
+   it, and 80 new paid gems don't push out 80 earned ones, as they would in a merge.
 
 ## Rules that must always hold
 1. My guest game goes into one account at most, and only once, wherever the program is killed.
@@ -28,6 +29,8 @@
 10. A catch-up never lowers a balance, and never loses a completed level or a receipt that my account
     holds.
 11. A copy that has been caught up can't join another account.
+12. The explanation tells me exactly how much a cap dropped, even after the caps have changed.
+13. A balance that has no cap, or ends within it, comes out just as it would if there were no caps.
 
 Where a save has been copied or lost, or the game has dropped a field, rules 1, 6, 9 and 11 have
 the limits in README.md, and the rule on backups below.
@@ -79,3 +82,13 @@ the limits in README.md, and the rule on backups below.
 - A killed catch-up's token stays in the account even after `recover`, since another copy may be
   reserved under it. Its only effect is that `recover` tells any free copy of that guest that the
   catch-up wasn't made, and doesn't refuse it.
+
+## Other rules for a cap
+- A cap comes last, after duplicate rewards and refunds. A total that's too large is refused even if
+  a cap would have cut it.
+- Where rule 2 or 10 leaves a balance over its cap, the `dropped` line has just what was dropped. If
+  that's nothing, there's no such line.
+- A merge caps every balance, even one that only the account has. A catch-up caps only those that it
+  credits.
+- A reward counts as collected even if all that it gave was dropped. So it's a duplicate, at its full
+  worth, if a later guest has it too.

@@ -116,6 +116,9 @@ The two folders are the only record, so:
   reserved until it's merged.
 - **A catch-up doesn't bring** coins that were earned by play, currency with no new receipt, or more
   attempts at a level that the account has counted. Nor does it take off what the folder has spent.
+- **A catch-up that's killed may leave no trace,** if the kill came before the first write, or before
+  the commit for a folder that was the account's already. `recover` then exits with 1, and names
+  `catch-up`. The folder is as it was.
 - **A copy of the account that's taken in the middle of a merge or a catch-up,** by a program that ignores the
   lock, can't be told from the real one. If that run is killed after its commit and `recover` is
   given the copy, it frees a guest that the real account has.
@@ -123,6 +126,9 @@ The two folders are the only record, so:
   guest can be added to it a second time. If it drops `catch_ups`, what was revoked can come back.
 - **If the account's folder is lost while the guest is reserved,** the guest can only be merged into
   a save with that account's id. There's no forced release, since the account may have committed.
+
+**A merge takes all of a guest's receipts and rewards,** even one that the game has revoked from the
+account. Only a catch-up leaves those out.
 
 ## What's proved, and what's tested
 Proved of every write, and so wherever a kill falls between them (src/safety.stet):
