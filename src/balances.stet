@@ -1,5 +1,6 @@
 // Combines the balances of two saves, less the rewards that both have collected, or credits what a
 // catch-up brings.
+import json { Json }
 import ./progress { Amount, Balance, Bundle }
 import ./rules { Conflict, CurrencyRule, Rules, add, fits, multiply }
 
@@ -11,7 +12,18 @@ pub data Settlement {
   taken_back: Amount,  // The part of the duplicate rewards that was still there.
   forgiven: Amount,    // The part that had already been spent.
   refunded: Amount,
-  combined: Balance,
+  combined: Balance,  // After any cap.
+  dropped: Dropped? = none,
+}
+
+// A line that no cap has cut is saved just as earlier versions wrote it.
+pub Settlement is Json { omits_defaults = true }
+
+// How much a cap took from the earned part, and what the cap was at the time.
+pub data Dropped { amount: Amount, cap: Amount }
+
+pub spec fn earned_before_cap(line: Settlement) -> Int {
+  line.combined.earned + (line.dropped?.amount else 0)
 }
 
 pub spec fn held(balances: Map<Text, Balance>, name: Str) -> Balance {
@@ -31,11 +43,13 @@ pub spec fn worth(bundles: Map<Text, Bundle>, name: Str) -> Int {
 
 // `duplicated` is what the rewards that are in both saves gave to each of them.
 pub spec fn counts_once(line: Settlement, duplicated: Int) -> Bool {
+  spec earned = earned_before_cap(line)
+
   match line.rule {
-    :sum => line.combined.earned == max(0, line.account.earned + line.guest.earned - duplicated)
-      and line.combined.earned == line.account.earned + line.guest.earned - line.taken_back
+    :sum => earned == max(0, line.account.earned + line.guest.earned - duplicated)
+      and earned == line.account.earned + line.guest.earned - line.taken_back
       and line.taken_back + line.forgiven == duplicated
-    :highest => line.combined.earned == max(line.account.earned, line.guest.earned)
+    :highest => earned == max(line.account.earned, line.guest.earned)
       and line.taken_back == 0
       and line.forgiven == 0
   }
@@ -66,6 +80,19 @@ fn settle(
     forgiven: owed - taken_back,
     refunded,
     combined: Balance { earned: pooled - taken_back, paid },
+  }
+}
+
+// Drops what's over the cap from the earned part, but not below `floor`. What was paid for is never
+// lost, so the total may stay over the cap.
+fn capped(line: Settlement, cap: Amount?, floor: Amount) -> Settlement {
+  most = cap else return line
+  room = max(most - line.combined.paid, floor)
+  if line.combined.earned <= room { return line }
+  Settlement {
+    ..line,
+    combined: Balance { ..line.combined, earned: room },
+    dropped: Dropped { amount: line.combined.earned - room, cap: most },
   }
 }
 
@@ -213,7 +240,7 @@ pub fn combine(
 
   var lines = Map<Text, Settlement>()
   for name in names {
-    lines[name] = settle(
+    line = settle(
       name,
       rules.currencies.get(name) else fail Conflict.no_rule("currencies", name),
       account.get(name) else Balance {},
@@ -221,6 +248,8 @@ pub fn combine(
       duplicated.get(name) else 0,
       refunded.get(name) else 0,
     )
+
+    lines[name] = capped(line, rules.caps.get(name), floor: 0)
   }
 
   lines

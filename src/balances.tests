@@ -60,6 +60,28 @@ test "a balance needs a rule, and has to fit" {
   expect settled("coins", Balance {}, Balance {}, [most, 1]) fails Conflict.too_large("coins")
 }
 
+fn capped_at(cap: Amount) -> Rules {
+  Rules { ..game, caps: Map.of_pairs([("coins", cap), ("gold", cap)]) }
+}
+
+test "a cap takes away no refusal" {
+  gold = holding([("gold", Balance { earned: 9 })])
+  expect combine(capped_at(5), gold, gold, Map(), Map()) fails Conflict.no_rule(
+    "currencies",
+    "gold",
+  )
+
+  full = holding([("coins", Balance { earned: Int.max_value() })])
+  expect combine(capped_at(5), full, full, Map(), Map()) fails Conflict.too_large("coins")
+}
+
+test "a total that's too large for one amount is capped exactly" {
+  (most, cap) = (Int.max_value(), each(0, Int.max_value()))
+  full = holding([("coins", Balance { earned: most, paid: most })])
+  line = combine(capped_at(cap), full, Map(), Map(), Map())["coins"]
+  expect line.combined == Balance { paid: most } and line.dropped == Dropped { amount: most, cap }
+}
+
 fn gems(amount: Amount) -> Bundle { Map.of_pairs([("gems", amount)]) }
 
 const shop = Rules {

@@ -89,7 +89,8 @@ fn balance_lines(name: Str, line: Settlement) -> List<Text> {
   total = i128(line.combined.earned) + line.combined.paid  // Each part may be as large as an Int.
   var lines: List<Text> = ["{name}: {"{total}".with_commas()}"]
   if line.account.earned > 0 or line.guest.earned > 0 {
-    lines.push("  earned: {earned_working(line)} = {line.combined.earned.with_commas()}")
+    before_cap = i128(line.combined.earned) + (line.dropped?.amount else 0)
+    lines.push("  earned: {earned_working(line)} = {"{before_cap}".with_commas()}")
   }
 
   if line.forgiven > 0 {
@@ -98,6 +99,11 @@ fn balance_lines(name: Str, line: Settlement) -> List<Text> {
 
   if line.combined.paid > 0 {
     lines.push("  paid: {paid_working(line)} = {line.combined.paid.with_commas()}")
+  }
+
+  if line.dropped is some(dropped) {
+    (amount, cap) = (dropped.amount.with_commas(), dropped.cap.with_commas())
+    lines.push("  dropped: {amount} over the cap of {cap}")
   }
 
   lines

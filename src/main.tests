@@ -1286,3 +1286,154 @@ test "whatever fails, copies that catch up at once credit each receipt once" wit
     expect paid_gems() == 100 + 3 * 80 + 100
   })
 }
+
+fn rules_with_caps(caps: Str) -> Text {
+  `
+    {
+      "purchases": {"pouch": {"kind": "consumable", "gives": {"gems": 80}}},
+      "currencies": {
+        "coins": "sum", "gems": "sum", "energy": "highest", "reindeer_hat": "sum", "keys": "sum",
+        "snowballs": "sum"
+      },
+      "rewards": {"welcome": {"coins": 500}, "kaamos": {"coins": 40, "keys": 5}},
+      "caps": CAPS
+    }
+    `.replace("CAPS", caps)
+}
+
+const usual_caps = `{"coins": 9999, "gems": 200, "energy": 5, "reindeer_hat": 1, "keys": 10}`
+const raised_caps = `{"coins": 50000, "keys": 99}`
+
+fn with_caps(caps: Str, account: Str, guest: Str, scene: fn()) {
+  with_progress(account, guest, () => {
+    write_file("rules.json", rules_with_caps(caps))
+    scene()
+  })
+}
+
+const rich_account = `
+  {"rewards": ["welcome"], "balances": {
+    "coins": {"earned": 9000}, "gems": {"earned": 70, "paid": 20}, "energy": {"earned": 3},
+    "reindeer_hat": {"earned": 1}, "keys": {"earned": 4}
+  }}
+  `
+
+const rich_guest = `
+  {"purchases": {"G1": "pouch"}, "rewards": ["welcome"], "balances": {
+    "coins": {"earned": 3000}, "gems": {"earned": 60, "paid": 80}, "energy": {"earned": 8},
+    "reindeer_hat": {"earned": 1}, "keys": {"earned": 3}
+  }}
+  `
+
+const capped_merge = """
+  Levels: nothing to add
+  Purchases
+    pouch: added, with receipt G1
+  One-time rewards
+    welcome: collected in both saves, and counted once (500 coins)
+  Balances
+    coins: 9,999
+      earned: 9,000 in the account + 3,000 as a guest - 500 from duplicate rewards = 11,500
+      dropped: 1,501 over the cap of 9,999
+    gems: 200
+      earned: 70 in the account + 60 as a guest = 130
+      paid: 20 in the account + 80 as a guest = 100
+      dropped: 30 over the cap of 200
+    energy: 5
+      earned: the higher of 3 in the account and 8 as a guest = 8
+      dropped: 3 over the cap of 5
+    reindeer_hat: 1
+      earned: 1 in the account + 1 as a guest = 2
+      dropped: 1 over the cap of 1
+    keys: 7
+      earned: 4 in the account + 3 as a guest = 7
+
+  """
+
+test "a merge drops what's over a cap, and still says so once the caps are raised" with scenarios {
+  with_caps(usual_caps, rich_account, rich_guest, () => {
+    heading = "Preview of guest g1 joining account aino. Nothing has been changed.\n"
+    expect run_command(preview_command) == CommandResult { stdout: heading + capped_merge }
+    expect run_command(merge_command)
+      == CommandResult { stdout: "Guest g1 has joined account aino.\n" + capped_merge }
+
+    merged = read_file("account/save.json")
+    write_file("rules.json", rules_with_caps(raised_caps))
+    expect run_command(each(merge_command, preview_command, recover_command))
+      == CommandResult { stdout: "Guest g1 had already joined account aino.\n" + capped_merge }
+    expect read_file("account/save.json") == merged
+  })
+}
+
+test "a balance may reach its cap, which may be 0, and needn't have one" with scenarios {
+  account = `
+    {"rewards": ["welcome"], "balances": {
+      "coins": {"earned": 800}, "snowballs": {"earned": 4}, "keys": {"earned": 6},
+      "gems": {"earned": 20000}
+    }}
+    `
+
+  guest = `
+    {"rewards": ["welcome"], "balances": {
+      "coins": {"earned": 700}, "keys": {"earned": 5}, "gems": {"earned": 1}
+    }}
+    `
+
+  with_caps(`{"coins": 1000, "snowballs": 0, "keys": 10, "sleds": 3}`, account, guest, () => {
+    expected = """
+      Guest g1 has joined account aino.
+      Levels: nothing to add
+      Purchases: nothing to add
+      One-time rewards
+        welcome: collected in both saves, and counted once (500 coins)
+      Balances
+        coins: 1,000
+          earned: 800 in the account + 700 as a guest - 500 from duplicate rewards = 1,000
+        snowballs: 0
+          earned: 4 in the account + 0 as a guest = 4
+          dropped: 4 over the cap of 0
+        keys: 10
+          earned: 6 in the account + 5 as a guest = 11
+          dropped: 1 over the cap of 10
+        gems: 20,001
+          earned: 20,000 in the account + 1 as a guest = 20,001
+
+      """
+    expect run_command(merge_command) == CommandResult { stdout: expected }
+  })
+}
+
+test "a cap never drops what was paid for" with scenarios {
+  both = `{"balances": {"gems": {"earned": 15, "paid": 160}, "reindeer_hat": {"paid": 1}}}`
+  with_caps(usual_caps, both, both, () => {
+    expect run_command(merge_command).stdout.ends_with("""
+      Balances
+        gems: 320
+          earned: 15 in the account + 15 as a guest = 30
+          paid: 160 in the account + 160 as a guest = 320
+          dropped: 30 over the cap of 200
+        reindeer_hat: 2
+          paid: 1 in the account + 1 as a guest = 2
+
+      """)
+  })
+}
+
+test "caps that aren't reached leave no sign in the save" with scenarios {
+  with_caps(`{}`, rich_account, rich_guest, () => {
+    uncapped = run_command("{preview_command} --json").stdout
+    write_file("rules.json", rules_with_caps(`{"coins": 11500, "gems": 230, "keys": 99}`))
+    expect run_command(merge_command).exit_code == 0
+    expect read_file("account/save.json") == uncapped and not uncapped.contains("dropped")
+  })
+}
+
+test "a cap that isn't a whole amount is refused by name" with scenarios {
+  amount = each("-1", "1.5", `"9"`, "null", "[9]", "9223372036854775808")
+  with_caps(each(`{"coins": ` + amount + "}", "null", "[]"), rich_account, rich_guest, () => {
+    before = all_saves()
+    refused = run_command(each(merge_command, catching_up("guest")))
+    expect refused.exit_code == 2 and refused.stdout == "" and refused.stderr.contains("caps")
+    expect all_saves() == before and guest_in("guest").status is :free
+  })
+}

@@ -107,20 +107,32 @@ test "a merge gives what one person would have had" (
   as_guest: List<Step>,
   restores_into_guest: Bool,
   restores_into_account: Bool,
+  cap: u8?,
 ) {
   var ledger = Ledger {}
   var account = play(as_account, edit ledger)
   var guest = play(as_guest, edit ledger)
   if restores_into_guest { restore(account, edit guest) }
   if restores_into_account { restore(guest, edit account) }
-  merged = combine(game(), account, guest)
+  var capped = game()
+  if cap is some(most) { capped.caps["coins"] = most }
+  merged = combine(capped, account, guest)
 
   fair_share = ledger.earned + ledger.rewards.keys().sum(reward => reward.coins) - ledger.spent
   paid_twice = as_account.has(:buy_no_ads) and as_guest.has(:buy_no_ads)
 
   // A receipt that the account already holds earns no refund.
   paid = ledger.paid + if paid_twice and not restores_into_account { refund } else { 0 }
-  expect merged.progress.balances["coins"] == Balance { earned: max(fair_share, 0), paid }
+
+  // Earned coins go one at a time, until the rest fit or were all paid for.
+  var earned = max(fair_share, 0), dropped = 0
+  while cap is some(most) and earned + paid > most and earned > 0 {
+    earned -= 1
+    dropped += 1
+  }
+
+  expect merged.progress.balances["coins"] == Balance { earned, paid }
+  expect (merged.report.balances["coins"].dropped?.amount else 0) == dropped
   expect merged.report.balances["coins"].forgiven == max(-fair_share, 0)
   expect merged.progress.purchases.size == ledger.receipts
   expect merged.progress.rewards == Set.of(ledger.rewards.keys().map(reward => "{reward.name}"))

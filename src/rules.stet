@@ -1,6 +1,6 @@
 // The game's rules for combining two saves, as its rules file gives them.
 import json { Json }
-import ./progress { Bundle }
+import ./progress { Amount, Bundle }
 
 // Which value a level keeps when both saves have recorded the same statistic. If just one of them
 // completed the level, `highest` and `lowest` keep that one's.
@@ -30,6 +30,7 @@ pub data Rules {
   purchases: Map<Text, ProductRule> = Map(),
   currencies: Map<Text, CurrencyRule> = Map(),
   rewards: Map<Text, Bundle> = Map(),  // What each one-time reward gives.
+  caps: Map<Text, Amount> = Map(),     // The most that a balance's total may be.
 }
 
 pub Rules is Json
