@@ -449,7 +449,7 @@ pub fn credit(
 
   var lines = Map<Text, Settlement>()
   for name in names {
-    lines[name] = settle(
+    line = settle(
       name,
       rules.currencies.get(name) else fail Conflict.no_rule("currencies", name),
       account.get(name) else Balance {},
@@ -457,6 +457,9 @@ pub fn credit(
       0,
       refunded.get(name) else 0,
     )
+
+    // A catch-up never lowers a balance, so a cap only drops what the rewards have added.
+    lines[name] = capped(line, rules.caps.get(name), floor: line.account.earned)
   }
 
   lines

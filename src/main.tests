@@ -1437,3 +1437,76 @@ test "a cap that isn't a whole amount is refused by name" with scenarios {
     expect all_saves() == before and guest_in("guest").status is :free
   })
 }
+
+const capped_catch_up = """
+  Levels: nothing to add
+  Purchases: nothing to add
+  One-time rewards
+    kaamos: collected only as a guest, and kept
+  Balances
+    coins: 9,999
+      earned: 9,999 in the account + 40 as a guest = 10,039
+      dropped: 40 over the cap of 9,999
+    keys: 10
+      earned: 7 in the account + 5 as a guest = 12
+      dropped: 2 over the cap of 10
+  Other balances and totals stay as the account had them.
+
+  """
+
+// Merges the guest, and leaves a free copy of it that has gone on to collect a reward.
+fn merge_and_play_tablet(receipts: [(Text, Text)] = []) {
+  var tablet = guest_in("guest")
+  tablet.progress.rewards.add("kaamos")
+  for (receipt, product) in receipts { tablet.progress.purchases[receipt] = product }
+  write_guest("tablet", tablet)
+  expect run_command(merge_command).exit_code == 0
+}
+
+test "what a catch-up drops doesn't come back when the caps are raised" with scenarios {
+  with_caps(usual_caps, rich_account, rich_guest, () => {
+    merge_and_play_tablet()
+    expect run_command(catching_up("tablet") + " --preview").stdout.ends_with(capped_catch_up)
+    expect run_command(catching_up("tablet"))
+      == CommandResult { stdout: caught_up + capped_catch_up }
+
+    write_file("rules.json", rules_with_caps(raised_caps))
+    expect run_command(catching_up(each("tablet", "guest")))
+      == CommandResult { stdout: nothing_new }
+    expect run_command("show account").stdout == """
+      Account aino
+        0 completed levels, 1 purchase, 2 one-time rewards
+        coins: 9,999 earned, 0 paid
+        gems: 100 earned, 100 paid
+        energy: 5 earned, 0 paid
+        reindeer_hat: 1 earned, 0 paid
+        keys: 10 earned, 0 paid
+
+      When guest g1 joined:
+      {capped_merge}
+      When guest g1 caught up:
+      {capped_catch_up}
+      """
+  })
+}
+
+test "a cap never makes a catch-up lower what the account had" with scenarios {
+  with_caps(`{}`, rich_account, rich_guest, () => {
+    merge_and_play_tablet([("G2", "pouch")])
+    write_file("rules.json", rules_with_caps(`{"coins": 9999, "gems": 250, "energy": 5}`))
+    expect run_command(catching_up("tablet")).stdout.ends_with("""
+      Balances
+        coins: 11,500
+          earned: 11,500 in the account + 40 as a guest = 11,540
+          dropped: 40 over the cap of 9,999
+        gems: 310
+          earned: 130 in the account + 0 as a guest = 130
+          paid: 100 in the account + 80 as a guest = 180
+        keys: 12
+          earned: 7 in the account + 5 as a guest = 12
+      Other balances and totals stay as the account had them.
+
+      """)
+    expect account_in("account").progress.balances["energy"] == Balance { earned: 8 }
+  })
+}

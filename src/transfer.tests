@@ -1,4 +1,4 @@
-import ./progress { Balance, Level, Progress }
+import ./progress { Amount, Balance, Level, Progress }
 
 test "a combined save that couldn't be read back is refused" {
   guest = Guest { id: "g", progress: Progress {} }
@@ -58,6 +58,7 @@ const model_rules = `
   }
   `
 
+type Currency = coins | gems | energy
 type Play = buy(Receipt) | collect(Reward) | earn(u8) | attempt(won: Bool, seconds: u8)
 
 type Step =
@@ -65,6 +66,7 @@ type Step =
   | play_account(Play)
   | revoke_receipt(Receipt)
   | revoke_reward(Reward)
+  | set_cap(Currency, u8?)
   | catch_up(Folder)
 
 fn record_attempt(edit progress: Progress, won: Bool, seconds: Int, attempts: Int) {
@@ -86,13 +88,18 @@ fn play(edit progress: Progress, action: Play) {
 }
 
 // What the account should hold, and the name of each receipt and reward that a guest has shown it.
-data Ledger { progress: Progress = Progress {}, seen: Set<Text> = Set() }
+data Ledger {
+  progress: Progress = Progress {},
+  seen: Set<Text> = Set(),
+  dropped: Map<Text, Int> = Map(),  // By the latest catch-up.
+}
 
 fn Ledger.balance(edit self, name: Str) -> edit Balance {
   @progress.balances.get_or_insert(name, Balance {})
 }
 
-fn Ledger.catch_up(edit self, guest: Progress) {
+fn Ledger.catch_up(edit self, guest: Progress, caps: Map<Text, Amount>) {
+  before = @progress.balances
   var is_owed_refund = @progress.purchases.values().has("no_ads")
   for receipt in Receipt.all {
     if not guest.purchases.has(receipt.name) { continue }
@@ -115,6 +122,17 @@ fn Ledger.catch_up(edit self, guest: Progress) {
     held.earned = max(held.earned, energy)
   }
 
+  // What was just earned goes one at a time, until the rest fits.
+  @dropped.clear()
+  for name, cap in caps {
+    had = before.get(name)?.earned else 0
+    edit now = @progress.balances.get(name) else continue
+    while now.earned + now.paid > cap and now.earned > had {
+      now.earned -= 1
+      @dropped.increment(name)
+    }
+  }
+
   if guest.levels.get("lake") is some(lake) {
     attempts = if @progress.levels.has("lake") { 0 } else { lake.stats["attempts"] }
     record_attempt(edit @progress, lake.completed, lake.stats["seconds"], attempts)
@@ -125,7 +143,7 @@ test "any series of catch-ups gives what a ledger does" (
   before_merge: List<Play>,
   steps: List<Step>,
 ) {
-  game = rules.decode(model_rules)
+  var game = rules.decode(model_rules)
   var first = Progress {}
   for action in before_merge { play(edit first, action) }
   var guests = Folder.all.map(folder => Guest {
@@ -156,12 +174,20 @@ test "any series of catch-ups gives what a ledger does" (
         account.progress.rewards.swap_remove(reward.name)
         ledger.progress.rewards.swap_remove(reward.name)
       }
+      :set_cap(currency, some(cap)) => game.caps[currency.name] = cap
+      :set_cap(currency, none) => game.caps.retain((name, _) => name != currency.name)
       :catch_up(folder) => {
         edit guest = guests[Int(folder)]
         outcome = preview_catch_up(game, guest, account)
-        ledger.catch_up(guest.progress)
+        ledger.catch_up(guest.progress, game.caps)
         expect outcome.account.progress == ledger.progress
         expect (outcome.report is none) == (account.progress == ledger.progress)
+        for currency in Currency.all {
+          line = outcome.report?.balances.get(currency.name)
+          expect line?.dropped?.amount == ledger.dropped.get(currency.name)
+          if line?.dropped is some(dropped) { expect dropped.cap == game.caps[currency.name] }
+        }
+
         account = outcome.account
         guest.status = :absorbed(Owner { account: "a" })
         expect preview_catch_up(game, guest, account)
