@@ -22,8 +22,22 @@ pub Settlement is Json { omits_defaults = true }
 // How much a cap took from the earned part, and what the cap was at the time.
 pub data Dropped { amount: Amount, cap: Amount }
 
-pub spec fn earned_before_cap(line: Settlement) -> Int {
-  line.combined.earned + (line.dropped?.amount else 0)
+spec fn amount_dropped(line: Settlement) -> Int { line.dropped?.amount else 0 }
+
+spec fn earned_before_cap(line: Settlement) -> Int { line.combined.earned + amount_dropped(line) }
+
+// The excess over the cap was dropped, as far as there was more earned than `floor`. The line has
+// the amount and the cap, unless nothing was dropped.
+pub spec fn follows_cap(line: Settlement, cap: Amount?, floor: Int) -> Bool {
+  most = cap else return line.dropped is none
+  spec earned = earned_before_cap(line)
+  spec due = min(earned + line.combined.paid - most, earned - floor)
+
+  if line.dropped is some(dropped) {
+    due > 0 and dropped.amount == due and dropped.cap == most
+  } else {
+    due <= 0
+  }
 }
 
 pub spec fn held(balances: Map<Text, Balance>, name: Str) -> Balance {
@@ -228,6 +242,7 @@ pub fn combine(
         and line.refunded == worth(refunds, name)
         and line.combined.paid == line.account.paid + line.guest.paid + line.refunded
         and counts_once(line, worth(duplicates, name))
+        and follows_cap(line, rules.caps.get(name), 0)
     }
   }
 
@@ -408,6 +423,7 @@ pub spec fn is_credit(
     and line.refunded == worth(credits.refunds, name)
     and line.combined.paid == line.account.paid + line.guest.paid + line.refunded
     and counts_once(line, 0)
+    and follows_cap(line, rules.caps.get(name), was.earned)
 }
 
 // Returns the names that are credited, in the account's order, with the new ones last.
@@ -463,4 +479,49 @@ pub fn credit(
   }
 
   lines
+}
+
+// Compares a line with the one that there would be without caps. The player has less by just what
+// it says was dropped, and a cap never cuts into what there's room for.
+spec fn loses_only_dropped(line: Settlement, plain: Settlement, cap: Amount?) -> Bool {
+  if cap is some(most) and plain.combined.earned + plain.combined.paid > most {
+    line.combined.paid == plain.combined.paid
+      and line.combined.earned == plain.combined.earned - amount_dropped(line)
+      and line.combined.earned + line.combined.paid >= most
+      and Settlement { ..line, combined: plain.combined, dropped: none } == plain
+  } else {
+    line == plain and line.dropped is none
+  }
+}
+
+spec fn without_caps(rules: Rules) -> Rules { Rules { ..rules, caps: Map() } }
+
+pub proof fn a_merge_only_loses_what_it_drops(
+  rules: Rules,
+  account: Map<Text, Balance>,
+  guest: Map<Text, Balance>,
+  duplicates: Map<Text, Bundle>,
+  refunds: Map<Text, Bundle>,
+) {
+  claim if combine(without_caps(rules), account, guest, duplicates, refunds) returns plain {
+    combine(rules, account, guest, duplicates, refunds) returns lines
+      and every name: Text { lines.has(name) == plain.has(name) }
+      and every name, line in lines { loses_only_dropped(line, plain[name], rules.caps.get(name)) }
+  } else {
+    combine(rules, account, guest, duplicates, refunds) fails
+  }
+}
+
+pub proof fn a_catch_up_only_loses_what_it_drops(
+  rules: Rules,
+  account: Map<Text, Balance>,
+  credits: Credits,
+) {
+  claim if credit(without_caps(rules), account, credits) returns plain {
+    credit(rules, account, credits) returns lines
+      and every name: Text { lines.has(name) == plain.has(name) }
+      and every name, line in lines { loses_only_dropped(line, plain[name], rules.caps.get(name)) }
+  } else {
+    credit(rules, account, credits) fails
+  }
 }

@@ -1,5 +1,5 @@
 // Works out the combined progress of an account and a guest, and a report of how it came about.
-import ./balances { Settlement, counts_once, held, worth }
+import ./balances { Settlement, counts_once, follows_cap, held, worth }
 import ./levels { is_completed }
 import ./progress { Balance, Bundle, Level, Progress }
 import ./purchases
@@ -57,7 +57,7 @@ pub spec fn finds_duplicates(
 }
 
 // The report has each balance as it was in both saves and as it is now, with duplicates counted
-// once, and none is below zero.
+// once and any cap applied, and none is below zero.
 pub spec fn settles_balances(
   rules: Rules,
   combined: Progress,
@@ -72,6 +72,7 @@ pub spec fn settles_balances(
         and line.guest == held(guest.balances, name)
         and line.combined == held(combined.balances, name)
         and counts_once(line, worth(report.duplicate_rewards, name))
+        and follows_cap(line, rules.caps.get(name), 0)
         and line.refunded == worth(report.refunds, name)
         and line.combined.paid == line.account.paid + line.guest.paid + line.refunded
         and line.combined.earned >= 0
