@@ -54,11 +54,29 @@ See [example/rules.json](example/rules.json).
 | `purchases` | product | `consumable`, or `permanent` with a `refund` for a player who paid in both saves. Either may have `gives`, such as `{"gems": 80}`, which only a catch-up uses. |
 | `currencies` | currency or item | Keep the `sum` or the `highest` of the earned parts. Paid parts are always added. |
 | `rewards` | one-time reward | What it gives. If both saves have it, one copy comes out of the earned sum, down to zero. The rest is forgiven. |
+| `caps` | currency or item, if it has one | The most that its total may be, as a whole amount of 0 or more. It still needs its rule in `currencies`. |
 
 A permanent product is refunded when the account has a receipt for it and the guest brings one that
 the account doesn't have, whatever receipts they share. There's one refund for each product in a
 merge. If the account already holds all of the guest's receipts for the product, there's no refund,
 even for a player who paid twice, since the saves can't show whether one was given before.
+
+### Caps
+A merge or a catch-up works out each balance that it lists as if there were no caps, with the same
+refusals. Then it drops what's over the cap, and says so:
+
+    coins: 9,999
+      earned: 9,000 in the account + 3,000 as a guest = 12,000
+      dropped: 2,001 over the cap of 9,999
+
+That line is saved. A reward still counts as collected, and what was dropped doesn't come back if the
+cap is raised. Two things are never dropped, so **a balance can stay over its cap:**
+- **What was paid for,** including refunds. A player who paid for two hats keeps both.
+- **In a catch-up, what the account had already,** earned or paid. Only what the new rewards add can
+  be dropped.
+
+An account from which nothing was dropped is written just as before. Earlier versions of savemerge
+refuse one whose explanation has a `dropped` line, and refuse rules that have `caps`.
 
 ## Catching up
 A guest's game may be played on after it has joined, as a copy on another device, or a payment may
@@ -151,8 +169,8 @@ Proved of every write too, however many copies of a guest there are:
   commit under that token.
 
 Proved of the combined save (src/merge.stet):
-- **A reward that's in both saves counts once,** as the table of rules says, and no balance is below
-  zero.
+- **A reward that's in both saves counts once,** as the table of rules says, before any cap. No
+  balance is below zero.
 - **Just the refunds that are due are paid.** Each paid balance is exactly what the two saves had
   paid for, plus those refunds. A receipt that the account already holds never earns a refund, and
   having it in the guest's save too never costs one.
@@ -164,10 +182,18 @@ Proved of the combined save (src/merge.stet):
 
 Proved of what a catch-up works out (src/catch_up.stet):
 - **Just the new receipts and rewards are added, and each is credited once,** with the refunds that
-  are due, as the table for catching up says. Every other balance stays as it was.
+  are due, as the table for catching up says, less what a cap drops. Every other balance stays as
+  it was.
 - Levels follow that table, and a failed try never replaces a win.
 - **The explanation that's saved is true,** and has just the changed levels, the new receipts, refunds
   and rewards, and the credited balances. If there's none, the account's progress is as it was.
+
+Proved of caps, in both (src/balances.stet):
+- **Just the excess is dropped,** as far as "Caps" allows, and never anything that was paid for.
+- **The explanation that's saved has exactly how much was dropped,** and the cap at the time. The
+  balance is lower by just that much than it would have been without caps.
+- **A balance that has no cap, or isn't over it, comes out as if there were no caps,** and so does
+  its explanation. No cap causes or prevents the refusal of a balance.
 
 Proved of the commands, once the saves and the rules have been read (src/transfer.stet,
 src/main.stet):
@@ -198,6 +224,8 @@ are printed. So these are only tested:
   built program at each write, sync and rename of a merge and of a catch-up.
 - That a save reads back as it was written, that valid files are read and damaged ones refused, and
   that each command uses the folders and rules that it was given.
+- That what a cap dropped stays gone through a series of catch-ups as the caps change, and that caps
+  which aren't reached leave the same bytes in the save.
 - That each token that's drawn is new, and that a copy of the account from before or between
   attempts can't release a guest that another copy has absorbed or caught up.
 - Putting the saved explanation into words, the order of its lines, and the messages.
