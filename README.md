@@ -84,8 +84,8 @@ clear late. `merge` refuses such a folder, and `catch-up` takes it, if it's free
 the account has absorbed its guest id, and refuses any other. `--preview` explains the catch-up, and changes nothing.
 
 The folder's balances are ignored, since the saves can't show how much of them was counted. A receipt
-or reward is *new* if the account doesn't hold it and no guest has brought it there before, so one
-that the game revoked stays gone.
+or reward is *new* if the account doesn't hold it and no guest has brought it there before. So one
+that a guest brought, and that the game then revoked, stays gone.
 
 | What comes over | How | It needs a rule for |
 |-|-|-|
@@ -146,7 +146,7 @@ The two folders are the only record, so:
   a save with that account's id. There's no forced release, since the account may have committed.
 
 **A merge takes all of a guest's receipts and rewards,** even one that the game has revoked from the
-account. Only a catch-up leaves those out.
+account. A catch-up leaves out only those that a guest has brought before.
 
 ## What's proved, and what's tested
 Proved of every write, and so wherever a kill falls between them (src/safety.stet):
@@ -155,18 +155,18 @@ Proved of every write, and so wherever a kill falls between them (src/safety.ste
 - **An interrupted merge stays recoverable.** One guest's merge or recovery never touches another
   guest's unfinished merge, record or explanation.
 
-The first and last of those assume distinct ids, and that nothing but savemerge changes a reserved
-or absorbed guest or the fields that it adds, or copies a save. The limits above, and NOTES.md's
-rule on backups, say what happens with copies.
+The first and last of those assume that each save has its own id and isn't copied, and that only
+savemerge changes a reserved or absorbed guest, or the fields that it adds. The limits above, and
+NOTES.md's rule on backups, say what happens with copies.
 
 Proved of every write too, however many copies of a guest there are:
 - **A catch-up never lowers a balance,** or loses a completed level, receipt or reward of the account.
 - **A catch-up adds no receipt or reward that a guest has brought before.** The write that credits a
   folder also records it, and no write drops such a record or changes its explanation.
 - **A copy that has been caught up is never released, and joins no other account.** That assumes one
-  copy of the account, and that no token is drawn twice.
-- **One copy's catch-up or recovery never spoils another's.** A catch-up's token only ends with a
-  commit under that token.
+  copy of the account, and that no two attempts draw the same token (the random id of an attempt).
+- **One copy's catch-up or recovery never spoils another's.** An unfinished catch-up can still be
+  recovered, whatever the other copies do.
 
 Proved of the combined save (src/merge.stet):
 - **A reward that's in both saves counts once,** as the table of rules says, before any cap. No
@@ -184,16 +184,21 @@ Proved of what a catch-up works out (src/catch_up.stet):
 - **Just the new receipts and rewards are added, and each is credited once,** with the refunds that
   are due, as the table for catching up says, less what a cap drops. Every other balance stays as
   it was.
+
+  That doesn't mean that all that was paid for arrives. A receipt that the account holds already
+  credits nothing, even if it was restored there without its gems. Nor does all that was revoked stay
+  gone: a receipt or reward that the account got for itself, and then lost, counts as new.
 - Levels follow that table, and a failed try never replaces a win.
 - **The explanation that's saved is true,** and has just the changed levels, the new receipts, refunds
   and rewards, and the credited balances. If there's none, the account's progress is as it was.
 
-Proved of caps, in both (src/balances.stet):
-- **Just the excess is dropped,** as far as "Caps" allows, and never anything that was paid for.
+Proved of caps, in a merge and in a catch-up (src/balances.stet):
+- **Just the excess is dropped,** but never what was paid for, or what the account had before a
+  catch-up. So a balance can stay over its cap.
 - **The explanation that's saved has exactly how much was dropped,** and the cap at the time. The
   balance is lower by just that much than it would have been without caps.
 - **A balance that has no cap, or isn't over it, comes out as if there were no caps,** and so does
-  its explanation. No cap causes or prevents the refusal of a balance.
+  its explanation. A missing rule or too large a total is refused just as it is without caps.
 
 Proved of the commands, once the saves and the rules have been read (src/transfer.stet,
 src/main.stet):
@@ -204,16 +209,19 @@ src/main.stet):
   rule that's needed is missing, a receipt is for two products, or a total or the save is too large.
 - **A catch-up commits just what its preview gives,** and `--preview` never writes a save. It's
   refused only for the reasons under "Catching up", and otherwise only a write that fails can stop it.
-- **Recovery accepts whatever a killed merge has left** of this account's guest, if no save has been
-  copied, and any folder whose catch-up has a token or was committed. Only a write that fails can stop
-  it. It leaves the folder absorbed if that was committed, and otherwise free, and says which. It never
-  changes the account's progress or its explanations.
-- A reserved guest is only committed under a token that the same run drew.
+- **Recovery accepts whatever a killed merge has left,** if no save has been copied, and any killed
+  catch-up that left a trace. A folder whose progress has changed since the commit, as by a late
+  payment, needs `catch-up` instead.
+- **Recovery leaves the folder absorbed if the work was committed, and otherwise free,** and says
+  which. Only a write that fails can stop it. It never changes the account's progress or its
+  explanations.
+- A merge or a catch-up only commits a reserved guest under a token that it drew itself.
 - Exit codes 1 and 2 mean that no save was written, and 3 that a write failed. Apart from `--help`,
   0 means that the command was carried out and its output was printed. A command that was carried out
   exits with 0 or 4.
-- Both saves are read after their locks are taken, and each is written back to the file that it came
-  from. No write follows one that failed.
+- Each save is read after its folder has been locked, and is written back to the same path. No write
+  follows one that failed. A folder that's replaced during the wait for its lock is then used without
+  a lock, which is a bug (REVIEWS.md).
 - No index, sum or lookup in savemerge's own code can crash it. Running out of memory can.
 
 The proofs stop at the calls that lock, read and replace a file, at the JSON, and at the words that
@@ -228,9 +236,11 @@ are printed. So these are only tested:
   which aren't reached leave the same bytes in the save.
 - That each token that's drawn is new, and that a copy of the account from before or between
   attempts can't release a guest that another copy has absorbed or caught up.
-- Putting the saved explanation into words, the order of its lines, and the messages.
+- Putting the saved explanation into words, the totals that it prints, the order of its lines, and
+  the messages.
 - Size. Saves with 100,000 levels, purchases and rewards each merge in under two seconds and catch up
   in about three, and the time grows in step with the files, for each of the shapes in test/growth.py.
 
-Checked on every run: a save has no negative amount and no unknown or repeated field, and hasn't
-been changed since it was read by a program that ignores the lock.
+Checked on every run: a save has no negative amount and no unknown or repeated field. Just before a
+save is replaced, it's read again, and the write fails if another program has changed it. A change
+that comes after that check is lost, so the game still has to take the lock.
