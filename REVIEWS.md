@@ -72,3 +72,65 @@ Each of these was seen, follows a ticket or a documented rule, and could hurt a 
   rules from a pipe. A save keeps its owner and mode.
 - 200,000 statistics, products or rewards (under 6 s), 2 million levels (13 s), and a save just under
   1 GiB (13 s). One that would be larger is refused.
+
+## 2027-01-09, a second look, of 261f8b4
+One more bug, which needs an unusual layout of folders but no unlucky timing. The code hasn't changed
+since the review above, so its bug and its list still stand.
+
+### Bug: a save that's a link into a subfolder is merged while the game holds that folder
+In a copy of example/, the guest's folder is a slot, and a link above it names the current save.
+
+    mkdir eero; echo '{"kind": "account", "id": "eero", "progress": {}}' > eero/save.json
+    mkdir saves; mv guest saves/slot1; ln -s slot1/save.json saves/save.json
+    # The game, which locks its folder, reads its save and writes it back when it ends:
+    flock saves/slot1 sh -c 'cp saves/slot1/save.json held; sleep 7; cp held saves/slot1/save.json' &
+    sleep 1; savemerge merge saves account --rules rules.json
+    wait;    savemerge merge saves/slot1 eero --rules rules.json
+
+**The right answer:** the first merge is refused, and changes nothing. NOTES.md allows a link only to a
+file "in the same folder", and README.md refuses a folder that's in use. A link that leads out of both
+folders does exit with 2, and naming `saves/slot1` itself exits with 1.
+
+**What it did,** three times out of three: it printed `Guest vieras-7 has joined account aino.` at once,
+exited with 0, and rewrote the save in the locked folder. The game's write then left the guest free, and
+it joined eero too. Both accounts have its 80 paid gems, against rule 1.
+
+With the account laid out that way, the game's write undoes the merge. The guest is marked as absorbed,
+the account has none of it, and `recover` refuses. A link that leads up is followed too, if the guest's
+folder is inside the account's.
+
+### For the owner to decide
+Each was seen, and follows a ticket or a documented rule. The numbers go on from the list above.
+
+11. **One pouch can be credited twice.** A second guest buys `gem_pouch` with receipt P, and P is
+    restored into the first guest's tablet, without gems. Catching up the tablet and then merging the
+    second guest adds 160 paid gems. The other order adds 80. The game kept all of README.md's rules.
+12. **One receipt can be refunded twice.** The example's GPA.2001 earns 100 gems, and the game then
+    revokes it from the account. A new guest that has only restored it earns 100 more. README.md says
+    that a merge brings back a revoked receipt, but not that its refund is paid again.
+13. **Running `catch-up` again undoes a correction to a level.** After the merge, support lowers the
+    account's stars and removes a level, say for cheating. A catch-up of the same, unchanged folder
+    puts both back, though README.md calls a second run harmless.
+14. **A preview's `--json` works as a finished merge.** Installed as the account's save, it has the
+    guest's gems, while the guest is still free and joins another account.
+15. **A reservation doesn't hold off a stale copy,** which makes case 7 easier to reach. The real guest's
+    merge is killed after it's reserved, and an old copy is then merged. `recover` and `merge` now
+    refuse the real guest, and its catch-up leaves its 5,000 coins behind.
+16. **Two Unicode spellings of a name are two names.** The reward `kesä`, with one character for `ä` in
+    one save and two in the other, counts twice, with no warning.
+
+### What was tried, and held
+- Every series of up to seven steps with two copies of a guest, an account and its backup: merges,
+  catch-ups and recoveries, killed at each rename, with backups, restores and a late payment. None of the
+  7,606 states freed a folder that had been taken, miscounted paid gems, or left a folder stuck.
+- About 6,000 errors, injected one at a time into the system calls of a merge, a catch-up and a recovery.
+  Each exit code fitted the saves, and a second run finished the work. The exception is that the runtime
+  stops with 101, before the commit, if the system refuses `getrandom` or every `fcntl`.
+- Three earlier versions, built from the history. On their own examples they write the same bytes as
+  today's, and today's finishes what they left when killed at each rename.
+- A sync and a reader that each take 70 s, a pipe that doesn't block, a run that's suspended while it
+  waits for a lock, and low limits on open files and file size.
+- Folders on two kinds of file system, names that aren't UTF-8, `..` after a link, hard-linked backups
+  and extended attributes. About 60 odd spellings of JSON, and saves that the game has re-sorted.
+- Ten more shapes at a size of 100,000, such as that many absorbed guests, catch-ups or tokens, and
+  names of several megabytes. Each took under 2 s.
