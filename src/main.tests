@@ -1,4 +1,5 @@
 // These tests run the real main on a simulated machine.
+import file_details
 import tasks
 import server/scenarios {
   CommandResult, check_all_or_nothing, check_concurrent, main_host, power_loss, read_file,
@@ -1508,5 +1509,30 @@ test "a cap never makes a catch-up lower what the account had" with scenarios {
 
       """)
     expect account_in("account").progress.balances["energy"] == Balance { earned: 8 }
+  })
+}
+
+test "a save that's a link into a subfolder is refused by every command" with scenarios {
+  with_example(() => {
+    (folder, contents) = each(("guest", guest_save[..]), ("account", account_save[..]))
+    write_file("{folder}/slot1/save.json", contents)
+    main_host().run_function(() => {
+      io.remove("./{folder}/save.json")
+      file_details.make_symlink("slot1/save.json", "./{folder}/save.json")
+    })
+
+    command = each(
+      merge_command,
+      preview_command,
+      recover_command,
+      catching_up("guest"),
+      catching_up("guest") + " --preview",
+      "show {folder}",
+    )
+    reason = "it's a link to a file that isn't directly in this folder"
+    expect run_command(command)
+      == CommandResult { exit_code: 2, stderr: "savemerge: \"{folder}/save.json\": {reason}\n" }
+    expect read_file_bytes("{folder}/slot1/save.json") == contents
+    expect_saves_untouched()
   })
 }
