@@ -1,4 +1,5 @@
-import system { FakeDisk }
+import file_details
+import system { FakeDisk, any_path }
 
 fn disk_with_saves() -> FakeDisk {
   var disk = FakeDisk.new()
@@ -37,4 +38,67 @@ test "a save that the game wrote without the lock isn't overwritten" {
   }
 
   expect io.read_text("account/save.json") == newer
+}
+
+// Where a file or a link may be, as a path from the folder that's given to the program.
+table Place | below: Str {
+  same      | ""
+  subfolder | "/slot"
+  deeper    | "/slot/older"
+  parent    | "/.."
+  sibling   | "/../elsewhere"
+}
+
+// Another name for the save, directly in the given folder, that no link leads to.
+type Decoy = nothing | copied | hard_link
+
+fn rewrite_both(guest: Path, account: Path) {
+  var pair = Pair.open(guest, account)
+  pair.save_account(pair.account)
+  pair.save_guest(pair.guest)
+}
+
+test "wherever links lead, a save is only used under the lock of the folder that it's in" (
+  is_guest: Bool,
+  hops: List<Place>,
+  end: Place,
+  decoy: Decoy,
+  is_folder_linked: Bool,
+) {
+  side = if is_guest { "guest" } else { "account" }
+  in_place = "/here/{side}"
+  for folder in ["{side}/slot/older", "elsewhere"] { io.make_folders(any_path(folder)) }
+  (home, real) = (any_path("{in_place}{end.below}/"), any_path("{in_place}{end.below}/real.json"))
+  io.rename("./{side}/save.json", real)
+  match decoy {
+    :nothing => {}
+    :copied => io.copy_file(real, "./{side}/decoy.json")
+    :hard_link => file_details.make_hard_link(real, "./{side}/decoy.json")
+  }
+
+  var target = real
+  for index, hop in hops.first_items(5) {
+    link = any_path("{in_place}{hop.below}/link {index}")
+    file_details.make_symlink(target, link)
+    target = link
+  }
+
+  file_details.make_symlink(target, "./{side}/save.json")
+  file_details.make_symlink(any_path(side), "alias")
+  given: Path = if is_folder_linked { "alias" } else { any_path(side) }
+  (guest, account): (Path, Path) = if is_guest { (given, "account") } else { ("guest", given) }
+
+  before = io.read(real)
+  game = io.lock(home)
+  _ = rewrite_both(guest, account) catch _ {}
+  expect io.read(real) == before
+
+  _ = take game
+  if end is :same {
+    rewrite_both(guest, account)
+    expect io.read(real) == saves.encode(read_save(given)).bytes and io.read(real) != before
+  } else {
+    expect rewrite_both(guest, account) fails BadFile { .. }
+    expect read_save(given) fails BadFile { .. }
+  }
 }
