@@ -61,7 +61,8 @@ the limits in README.md, and the rule on backups below.
   first account then keeps its note in `expecting`, which has no effect.
 - `merge` picks up after an interrupted merge into the same account, with no need for `recover`.
 - A command waits five seconds for a folder's lock, and then gives up.
-- A `save.json` has to be a regular file, or a link to one in the same folder.
+- A `save.json` has to be a regular file, or a link that ends at one directly in the same folder,
+  whatever it passes on the way. Every command refuses any other with 2. A folder may be a link.
 - A kill may leave a hidden temporary file in a folder. The next write there removes it.
 - An amount has to fit in 63 bits, and a save in 1 GiB. A merge that would exceed either is refused.
 

@@ -1,5 +1,6 @@
 // Reads and writes the save folders, and reads the rules file.
 import file_changes { Snapshot }
+import file_details
 import io
 import system
 import ./rules { Rules }
@@ -33,6 +34,24 @@ pub WriteFailed is Shown {
 // A save.json, and its contents when this run last read or wrote it.
 type SaveFile { path: Path, seen: Snapshot }
 
+// Returns the name in `folder` of the file that `path` is, or that its links end at. One that's
+// anywhere else is refused, since the folder's lock wouldn't keep the game away from it.
+fn real_name(folder: Path, path: Path) -> Text {
+  if file_details.metadata(path, follow: false)?.kind != :link { return "save.json" }
+
+  // This compares full paths. Comparing the files would take a hard link for the one that's meant.
+  for entry in io.list(folder) {
+    if entry.stat.kind is :file and io.is_within(path, "{folder}/{entry.name}") {
+      return entry.name
+    }
+  }
+
+  fail BadFile {
+    path: path.display(),
+    reason: "it's a link to a file that isn't directly in this folder",
+  }
+}
+
 fn load(folder: Path) -> (Save, SaveFile) {
   // The save is what the file held, and it's that file which a write will replace.
   claim if succeeds {
@@ -52,6 +71,7 @@ fn load(folder: Path) -> (Save, SaveFile) {
   }
 
   contents = io.read(path)
+  _ = real_name(folder, path)
   save = saves.decode(contents) catch e { fail BadFile { path: path.display(), reason: "{e}" } }
   (save, SaveFile { path, seen: Snapshot { bytes: contents } })
 }

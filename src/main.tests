@@ -1532,7 +1532,9 @@ test "a save that's a link into a subfolder is refused by every command" with sc
     reason = "it's a link to a file that isn't directly in this folder"
     expect run_command(command)
       == CommandResult { exit_code: 2, stderr: "savemerge: \"{folder}/save.json\": {reason}\n" }
-    expect read_file_bytes("{folder}/slot1/save.json") == contents
-    expect_saves_untouched()
+    main_host().run_function(() => {
+      expect io.read("guest/save.json") == guest_save
+        and io.read("account/save.json") == account_save
+    })
   })
 }

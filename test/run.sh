@@ -19,11 +19,15 @@ cmp previewed.json account/save.json
 test "$(stat -c %a account/save.json)" = 600
 "$PROGRAM" show guest | grep -qF 'absorbed by account aino'
 
-# Only a plain file is a save. Anything else is refused at once, and doesn't keep a folder locked.
-mkdir -p pipe link folder/save.json
+# Only a plain file that's directly in the folder is a save. Anything else is refused at once, and
+# doesn't keep a folder locked.
+mkdir -p pipe link folder/save.json slots/slot1 outside
+cp account/save.json slots/slot1
+ln -s slot1/save.json slots/save.json
+ln -s ../account/save.json outside/save.json
 mkfifo pipe/save.json link/pipe
 ln -s pipe link/save.json
-for odd in pipe link folder; do
+for odd in pipe link folder slots outside; do
   for command in "show $odd" "recover $odd account" "merge guest $odd --rules rules.json"; do
     echo "$command"
     code=0
