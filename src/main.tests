@@ -1,5 +1,6 @@
 // These tests run the real main on a simulated machine.
 import file_details
+import system
 import tasks
 import server/scenarios {
   CommandResult, check_all_or_nothing, check_concurrent, main_host, power_loss, read_file,
@@ -1536,5 +1537,59 @@ test "a save that's a link into a subfolder is refused by every command" with sc
       expect io.read("guest/save.json") == guest_save
         and io.read("account/save.json") == account_save
     })
+  })
+}
+
+// How a folder's name comes to lead to another folder.
+type Swap = restore | repoint
+
+// Copies `folder` to `new`, and makes it a link if it's one that will be pointed elsewhere.
+fn prepare_swap(folder: Str, swap: Swap) {
+  write_file("new/save.json", read_file_bytes("{folder}/save.json") else panic("it's missing"))
+  if swap is :restore { return }
+  main_host().run_function(() => {
+    io.rename("./{folder}", "old")
+    file_details.make_symlink("old", "./{folder}")
+  })
+}
+
+// Puts `new` in the place of `folder`, and leaves the folder that was there at `old`.
+fn swap_in(folder: Str, swap: Swap) {
+  match swap {
+    :restore => {
+      io.rename("./{folder}", "old")
+      io.rename("new", "./{folder}")
+    }
+    :repoint => {
+      io.remove("./{folder}")
+      file_details.make_symlink("new", "./{folder}")
+    }
+  }
+}
+
+fn save_in(folder: Str) -> List<u8> {
+  main_host().run_function(() => io.read(system.any_path("{folder}/save.json")))
+}
+
+test "a folder that's replaced during the wait for either lock is refused as in use"
+    with scenarios {
+  with_example(() => {
+    (awaited, replaced, swap) = (each("guest", "account"), each("guest", "account"), each(Swap.all))
+    prepare_swap(replaced, swap)
+    command = each(merge_command, preview_command, recover_command, catching_up("guest"))
+    main_host().run_function(() => {
+      restore = io.lock(system.any_path("{awaited}/"))
+      waiting = start_command(command)
+      expect waiting.wait_for_exit(2s) is none
+      _game = io.lock("new/")
+      swap_in(replaced, swap)
+      _ = take restore
+
+      expect waiting.wait_for_exit(1m) == 1
+      expect waiting.stderr() == "savemerge: {replaced} is in use by the game or by another merge\n"
+    })
+
+    expect save_in("guest") == guest_save and save_in("account") == account_save
+    expect save_in("old") == save_in(replaced)
   })
 }
