@@ -1,5 +1,6 @@
 // These tests run the real main on a simulated machine.
 import file_details
+import sim
 import system
 import tasks
 import server/scenarios {
@@ -1586,10 +1587,51 @@ test "a folder that's replaced during the wait for either lock is refused as in 
       _ = take restore
 
       expect waiting.wait_for_exit(1m) == 1
-      expect waiting.stderr() == "savemerge: {replaced} is in use by the game or by another merge\n"
+      expect waiting.stderr()
+        == "savemerge: \"{replaced}\" is in use by the game or by another merge\n"
     })
 
     expect save_in("guest") == guest_save and save_in("account") == account_save
     expect save_in("old") == save_in(replaced)
+  })
+}
+
+table Writer | arguments: Str                              | last_write: LastWrite {
+  merge      | merge_command                               | :nothing
+  catch_up   | "catch-up guest account --rules rules.json" | :committed
+  release    | recover_command                             | :reserved
+  finish     | recover_command                             | :committed
+}
+
+const most_file_operations = 130
+
+test "whenever a folder is replaced by one that the game has locked, that one never changes"
+    with scenarios {
+  set_time_limit(120s)
+  with_example(() => {
+    (writer, replaced, swap) = (each(Writer.all), each("guest", "account"), each(Swap.all))
+    write_killed_merge("guest", writer.last_write)
+    if writer is :catch_up {
+      write_file("guest/save.json", guest_save.replace("GPA.2002", "GPA.2003"))
+    }
+
+    before = (save_in("guest"), save_in("account"))
+    played = save_in(replaced)
+    prepare_swap(replaced, swap)
+    _game = main_host().run_function(() => io.lock("new/"))
+    operation = each(1..=most_file_operations)
+    (ran, swapped) = sim.pause_at_file_operation(
+      operation,
+      1m,
+      () => run_command(writer.arguments),
+      _ => main_host().run_function(() => swap_in(replaced, swap)),
+    )
+
+    if operation == most_file_operations { expect swapped is none }  // So none was left out.
+    if swapped is none { return }
+    expect save_in(replaced) == played
+    if ran.exit_code == 1 or ran.exit_code == 2 {
+      expect (save_in("guest"), save_in("account")) == before and save_in("old") == played
+    }
   })
 }
