@@ -31,6 +31,8 @@
 11. A copy that has been caught up can't join another account.
 12. The explanation tells me exactly how much a cap dropped, even after the caps have changed.
 13. A balance that has no cap, or ends within it, comes out just as it would if there were no caps.
+14. While the game holds the lock on the folder that my save is in, no command changes that save,
+    however the folder was named.
 
 Where a save has been copied or lost, or the game has dropped a field, rules 1, 6, 9 and 11 have
 the limits in README.md, and the rule on backups below.
@@ -61,6 +63,9 @@ the limits in README.md, and the rule on backups below.
   first account then keeps its note in `expecting`, which has no effect.
 - `merge` picks up after an interrupted merge into the same account, with no need for `recover`.
 - A command waits five seconds for a folder's lock, and then gives up.
+- If either folder is replaced, or a link to it or to its save is pointed elsewhere, while a command
+  waits for either lock, the folder is refused as in use, even if nobody has locked the new one. If
+  that happens later, the next write to that folder fails, and the new one is left alone.
 - A `save.json` has to be a regular file, or a link that ends at one directly in the same folder,
   whatever it passes on the way. Every command refuses any other with 2. A folder may be a link.
 - A kill may leave a hidden temporary file in a folder. The next write there removes it.

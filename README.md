@@ -25,14 +25,15 @@ collected 600 coins of rewards, and had spent most of them:
 | Exit code | Meaning |
 |-|-|
 | 0 | Done. Running `merge`, `catch-up` or `recover` again is harmless. |
-| 1 | Refused, with nothing changed: the guest is another account's or needs the other of `merge` and `catch-up`, a rule is missing, or a folder is in use. |
+| 1 | Refused, with nothing changed: the guest is another account's or needs the other of `merge` and `catch-up`, a rule is missing, or a folder is in use or was replaced during the wait for a lock. |
 | 2 | A wrong command line, or a file that can't be read. Nothing was changed. |
 | 3 | A write failed. Run `recover`. |
 | 4 | The work was done, but its output was lost. `show` prints the explanation again. |
 
 ## Saves
 Each folder has a `save.json`, like [the guest's](example/guest/save.json) and
-[the account's](example/account/save.json). Other files are left alone. Its `progress` has:
+[the account's](example/account/save.json). It may be a link, but only to a file that's directly in the
+same folder. Other files are left alone. Its `progress` has:
 
 - `levels`: whether each is `completed`, and any whole-number `stats`.
 - `purchases`: the product for each store receipt.
@@ -219,9 +220,8 @@ src/main.stet):
 - Exit codes 1 and 2 mean that no save was written, and 3 that a write failed. Apart from `--help`,
   0 means that the command was carried out and its output was printed. A command that was carried out
   exits with 0 or 4.
-- Each save is read after its folder has been locked, and is written back to the same path. No write
-  follows one that failed. A folder that's replaced during the wait for its lock is then used without
-  a lock, which is a bug (REVIEWS.md).
+- Each save is read after its folder has been locked, and is written only through the open folder
+  whose lock was taken, and never by its path. No write follows one that failed.
 - No index, sum or lookup in savemerge's own code can crash it. Running out of memory can.
 
 The proofs stop at the calls that lock, read and replace a file, at the JSON, and at the words that
@@ -230,6 +230,9 @@ are printed. So these are only tested:
   and that the locks keep runs apart. Simulations try kills, power cuts, disk errors and races at
   the file operations, with two guests, two copies of one, and two accounts. test/kill.sh kills the
   built program at each write, sync and rename of a merge and of a catch-up.
+- That a link which leaves the folder is refused, that a folder which has been replaced is noticed,
+  and that neither lets a command change a save that the game has locked. One test replaces a folder
+  before each file operation in turn.
 - That a save reads back as it was written, that valid files are read and damaged ones refused, and
   that each command uses the folders and rules that it was given.
 - That what a cap dropped stays gone through a series of catch-ups as the caps change, and that caps
@@ -242,5 +245,5 @@ are printed. So these are only tested:
   in about three, and the time grows in step with the files, for each of the shapes in test/growth.py.
 
 Checked on every run: a save has no negative amount and no unknown or repeated field. Just before a
-save is replaced, it's read again, and the write fails if another program has changed it. A change
-that comes after that check is lost, so the game still has to take the lock.
+save is replaced, it's read again, and the write fails if another program has changed it or replaced
+its folder. A change that comes after that check is lost, so the game still has to take the lock.

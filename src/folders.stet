@@ -1,8 +1,8 @@
 // Reads and writes the save folders, and reads the rules file.
-import file_changes { Snapshot }
+import file_changes { SaveOptions }
 import file_details
 import io
-import system
+import system { Disk }
 import ./rules { Rules }
 import ./safety
 import ./saves { Account, Guest, Save }
@@ -31,8 +31,13 @@ pub WriteFailed is Shown {
   fn text(self) -> LogLine { "{@cause}; run `savemerge recover` on the same folders" }
 }
 
-// A save.json, and its contents when this run last read or wrote it.
-type SaveFile { path: Path, seen: Snapshot }
+// A save.json, the name in its folder of the file that it leads to, and its contents when this run
+// last read or wrote it.
+type SaveFile { path: Path, name: Text, seen: List<u8> }
+
+// A folder whose lock this run holds. Its path may come to lead to another folder, which the game
+// may have locked, so a save is only ever written through `opened`.
+type LockedFolder { path: Path, opened: io.Folder, lock: io.Lock }
 
 // Returns the name in `folder` of the file that `path` is, or that its links end at. One that's
 // anywhere else is refused, since the folder's lock wouldn't keep the game away from it.
@@ -57,7 +62,7 @@ fn load(folder: Path) -> (Save, SaveFile) {
   claim if succeeds {
     any io.read(path, _) returned contents {
       path == result.1.path
-        and result.1.seen.bytes == contents
+        and result.1.seen == contents
         and saves.decode(contents) returns save
         and identical(save, result.0)
     }
@@ -71,38 +76,90 @@ fn load(folder: Path) -> (Save, SaveFile) {
   }
 
   contents = io.read(path)
-  _ = real_name(folder, path)
+  name = real_name(folder, path)
   save = saves.decode(contents) catch e { fail BadFile { path: path.display(), reason: "{e}" } }
-  (save, SaveFile { path, seen: Snapshot { bytes: contents } })
+  (save, SaveFile { path, name, seen: contents })
 }
 
-pub spec fn has_write_failed() -> Bool { Snapshot.replace_if_unchanged failed _ }
+// Whether `path` still leads to what has that name in this folder, where "" is the folder itself.
+fn LockedFolder.is_at(self, path: Path, name: Str) -> Bool {
+  io.stat(path) is some(found) and @opened.stat(name) is some(own) and found.is_same_file(own)
+}
+
+// Refuses a folder that has been replaced, since this run doesn't have the new one's lock.
+fn LockedFolder.check_in_place(self) {
+  if not @is_at(@path, "") { fail InUse { folder: @path.display() } }
+}
 
 // Replaces the file in one rename, and syncs it and its folder. It fails if a program that ignores
-// the lock has written the file meanwhile.
-fn SaveFile.replace(edit self, save: Save) {
-  claim never uses files except [Snapshot.replace_if_unchanged]
-  claim before Snapshot.replace_if_unchanged(seen, path, contents, _) {
-    seen.bytes == (old self).seen.bytes
-      and path == (old self).path
-      and contents == saves.encode(save).bytes
+// the lock has written the file meanwhile, or has put another file or folder in its place.
+fn LockedFolder.replace_if_unchanged(self, file: SaveFile, contents: [u8]) {
+  claim before file_changes.with_uncommitted_file_in(folder, name, _, _) {
+    identical(folder, @opened) and name == file.name
+  }
+
+  claim never uses files except [
+    files.read,
+    file_changes.with_uncommitted_file_in,
+    Disk.write_at,
+    Disk.sync,
+    file_changes.PendingFile.commit_unsynced,
+    io.Folder.sync,
+  ]
+
+  file_changes.with_uncommitted_file_in(@opened, file.name, SaveOptions {}, draft => {
+    if Disk.write_at(draft.file, 0, contents) is :failed(reason) {
+      fail io.error(file.path, reason)
+    }
+
+    if Disk.sync(draft.file, whole: true) is :failed(reason) { fail io.error(file.path, reason) }
+
+    // This comes after the sync, which may be slow, so that a change is unlikely to follow it.
+    is_in_place = @is_at(@path, "") and @is_at(file.path, file.name)
+    if not is_in_place or @opened.read(file.name) != file.seen {
+      fail io.error(file.path, :changed)
+    }
+
+    draft.commit_unsynced()
+  })
+
+  @opened.sync()
+}
+
+pub spec fn has_write_failed() -> Bool { LockedFolder.replace_if_unchanged failed _ }
+
+fn SaveFile.replace(edit self, folder: LockedFolder, save: Save) {
+  claim never uses files except [LockedFolder.replace_if_unchanged]
+  claim before LockedFolder.replace_if_unchanged(locked, file, contents) {
+    identical(locked, folder) and identical(file, old self) and contents == saves.encode(save).bytes
   }
 
   claim fails == has_write_failed()
-  claim if succeeds { Snapshot.replace_if_unchanged returned _ }
-  claim @path == old @path
+  claim if succeeds { LockedFolder.replace_if_unchanged returned _ }
+  claim @path == old @path and @name == old @name
 
   contents = saves.encode(save).into_bytes()
-  @seen.replace_if_unchanged(@path, contents) catch cause { fail WriteFailed { cause } }
-  @seen = Snapshot { bytes: contents }
+  folder.replace_if_unchanged(self, contents) catch cause { fail WriteFailed { cause } }
+  @seen = contents
 }
 
 // The folder is locked, and not save.json, since each write puts a new file at that name. The
 // kernel releases the lock if the program is killed.
-fn lock(folder: Path) -> io.Lock {
-  io.Folder.open_to_edit(folder).lock(lock_wait) catch io.Error { reason: :busy, .. } {
-    fail InUse { folder: folder.display() }
+fn lock(path: Path) -> LockedFolder {
+  claim if succeeds {
+    result.path == path and any io.Folder.lock(locked) returned held {
+      identical(locked, result.opened) and identical(held, result.lock)
+    }
   }
+
+  opened = io.Folder.open_to_edit(path)
+  held = opened.lock(lock_wait) catch io.Error { reason: :busy, .. } {
+    fail InUse { folder: path.display() }
+  }
+
+  folder = LockedFolder { path, opened, lock: held }
+  folder.check_in_place()
+  folder
 }
 
 // A guest's save and an account's, with both folders locked until this is dropped.
@@ -111,7 +168,8 @@ pub type Pair {
   pub readonly account: Account,
   guest_file: SaveFile,
   account_file: SaveFile,
-  locks: (io.Lock, io.Lock),
+  guest_lock: LockedFolder,
+  account_lock: LockedFolder,
 }
 
 pub fn Pair.open(guest_folder: Path, account_folder: Path) -> Pair {
@@ -130,6 +188,11 @@ pub fn Pair.open(guest_folder: Path, account_folder: Path) -> Pair {
     }
   }
 
+  // Each is written under the lock of its own folder.
+  claim if succeeds {
+    result.guest_lock.path == guest_folder and result.account_lock.path == account_folder
+  }
+
   if io.is_same_file(guest_folder, account_folder) {
     fail BadFile { path: guest_folder.display(), reason: "a save can't be merged into itself" }
   }
@@ -142,35 +205,48 @@ pub fn Pair.open(guest_folder: Path, account_folder: Path) -> Pair {
   }
 
   account_lock = lock(account_folder)
+
+  // The guest's folder or its link may have been replaced during that wait too.
+  guest_lock.check_in_place()
+  if real_name(guest_folder, guest_file.path) != guest_file.name {
+    fail InUse { folder: guest_folder.display() }
+  }
+
   (:account(account), account_file) = load(account_folder) else fail BadFile {
     path: account_folder.display(),
     reason: "this is a guest's save, not an account's",
   }
 
-  Pair { guest, account, guest_file, account_file, locks: (guest_lock, account_lock) }
+  Pair { guest, account, guest_file, account_file, guest_lock, account_lock }
 }
 
 pub fn Pair.save_guest(edit self, take guest: Guest) {
   proved require safety.may_save_guest(@guest, guest, @account)
-  claim before SaveFile.replace(file, save) {
-    identical(file, old @guest_file) and save is :guest(saved) and identical(saved, guest)
+  claim before SaveFile.replace(file, folder, save) {
+    identical(file, old @guest_file)
+      and identical(folder, old @guest_lock)
+      and save is :guest(saved)
+      and identical(saved, guest)
   }
 
   claim if succeeds { SaveFile.replace returned _ and identical(@guest, guest) }
 
-  @guest_file.replace(:guest(guest))
+  @guest_file.replace(@guest_lock, :guest(guest))
   @guest = guest
 }
 
 pub fn Pair.save_account(edit self, take account: Account) {
   proved require safety.may_save_account(@account, account, @guest)
-  claim before SaveFile.replace(file, save) {
-    identical(file, old @account_file) and save is :account(saved) and identical(saved, account)
+  claim before SaveFile.replace(file, folder, save) {
+    identical(file, old @account_file)
+      and identical(folder, old @account_lock)
+      and save is :account(saved)
+      and identical(saved, account)
   }
 
   claim if succeeds { SaveFile.replace returned _ and identical(@account, account) }
 
-  @account_file.replace(:account(account))
+  @account_file.replace(@account_lock, :account(account))
   @account = account
 }
 

@@ -1,5 +1,6 @@
 import file_details
 import system { FakeDisk, any_path }
+import tasks
 
 fn disk_with_saves() -> FakeDisk {
   var disk = FakeDisk.new()
@@ -101,4 +102,31 @@ test "wherever links lead, a save is only used under the lock of the folder that
     expect rewrite_both(guest, account) fails BadFile { .. }
     expect read_save(given) fails BadFile { .. }
   }
+}
+
+test "a save's link that's pointed elsewhere during the wait for the account is refused" {
+  target = each("other.json", "slot/save.json")
+  io.make_folders("guest/slot")
+  io.copy_file("guest/save.json", any_path("guest/{target}"))
+  _ = tasks.all(
+    () => {
+      _game = io.lock("account/")
+      _ = tasks.sleep(2s)
+      io.remove("guest/save.json")
+      file_details.make_symlink(any_path(target), "guest/save.json")
+    },
+    () => {
+      _ = tasks.sleep(1s)
+      if target == "other.json" {
+        expect Pair.open("guest", "account") fails InUse { folder: "guest" }
+      } else {
+        expect Pair.open("guest", "account") fails BadFile { path: "guest/save.json", .. }
+      }
+    },
+  )
+}
+
+test "a save is written on a disk that can't sync a folder" {
+  Fs.can_sync_folders = false
+  rewrite_both("guest", "account")
 }

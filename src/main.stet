@@ -21,7 +21,7 @@ claim never uses files except [
   folders.SaveFile.replace,
 ]
 
-claim before folders.SaveFile.replace(_, _) { folders.SaveFile.replace never failed }
+claim before folders.SaveFile.replace(_, _, _) { folders.SaveFile.replace never failed }
 
 // Absorbs a guest's game into an existing player's save.
 type Command =
