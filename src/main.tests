@@ -1635,3 +1635,74 @@ test "whenever a folder is replaced by one that the game has locked, that one ne
     }
   })
 }
+
+const hat_rules = `
+  {
+    "levels": {"stars": "highest"},
+    "purchases": {
+      "no_ads": {"kind": "permanent", "refund": {"gems": 100}, "gives": {}},
+      "sauna_hat": {"kind": "permanent"}
+    },
+    "currencies": {"gems": "sum", "hats": "sum"}
+  }
+  `
+
+const two_levels = `
+  {"levels": {
+    "forest": {"completed": true, "stats": {"stars": 3}},
+    "lake": {"completed": true, "stats": {"stars": 2}}
+  }, "purchases": {"G1": "no_ads"}}
+  `
+
+// Guest g1 has joined with two levels, and its receipt G1 earned a refund. `copy` is a free copy.
+fn with_refunded_guest(scene: fn()) {
+  account = `
+    {
+      "levels": {"forest": {"completed": true, "stats": {"stars": 1}}},
+      "purchases": {"A1": "no_ads"},
+      "balances": {"gems": {"paid": 20}}
+    }
+    `
+
+  with_progress(account, two_levels, () => {
+    write_file("rules.json", hat_rules)
+    write_guest("copy", guest_in("guest"))
+    expect run_command(merge_command).exit_code == 0 and paid_gems() == 120
+    scene()
+  })
+}
+
+test "a catch-up waits for a permanent product's rule to say what it gives" with scenarios {
+  with_refunded_guest(() => {
+    var tablet = guest_in("copy")
+    tablet.progress.purchases["T1"] = "sauna_hat"
+    tablet.progress.purchases["T2"] = "no_ads"
+    tablet.progress.balances["hats"] = Balance { paid: 1 }
+    write_guest("tablet", tablet)
+    before = all_saves()
+    expect run_command(catching_up("tablet") + each("", " --preview"))
+      == refused_as("the rules for purchases don't say what sauna_hat gives")
+    expect all_saves() == before
+
+    write_file(
+      "rules.json",
+      hat_rules.replace(`"permanent"}`, `"permanent", "gives": {"hats": 1}}`),
+    )
+    expected = """
+      Levels: nothing to add
+      Purchases
+        sauna_hat: added, with receipt T1
+        no_ads: added, with receipt T2
+        no_ads: paid for in both saves, so you get 100 gems
+      One-time rewards: nothing to add
+      Balances
+        gems: 220
+          paid: 120 in the account + 0 as a guest + 100 refunded = 220
+        hats: 1
+          paid: 0 in the account + 1 as a guest = 1
+      Other balances and totals stay as the account had them.
+
+      """
+    expect run_command(catching_up("tablet")) == CommandResult { stdout: caught_up + expected }
+  })
+}
