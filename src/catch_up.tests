@@ -73,3 +73,46 @@ test "a level is only a gain if it changes" {
   expect gains(with_level(false, []), with_level(true, []))
   expect gains(Progress {}, with_level(false, []))
 }
+
+// A product, as the rules file has it and as the two saves hold it. The file is written out, so
+// that no default in the types that it's read into can pass for something that it says.
+type Gives = left_out | nothing | hats(u8)
+type Bought = in_guest | in_both | brought_before
+data Product { is_permanent: Bool, gives: Gives, bought: Bought }
+
+fn rule_of(product: Product) -> Text {
+  kind = if product.is_permanent { `"kind": "permanent"` } else { `"kind": "consumable"` }
+  gives: Text = match product.gives {
+    :left_out => ""
+    :nothing => `, "gives": {}`
+    :hats(count) => `, "gives": {"hats": ` + "{count}}"
+  }
+
+  "\{{kind}{gives}}"
+}
+
+test "a receipt is only taken if the rules file says what it gives" (products: List<Product>) {
+  var account = Progress {}, brought = Brought {}, guest = Progress {}
+  var lines = List<Text>(), unsaid = Set<Text>(), hats = 0
+  for index, product in products {
+    name = "p{index}"
+    lines.push("\"{name}\": {rule_of(product)}")
+    guest.purchases[name] = name
+    match (product.bought, product.gives) {
+      (:in_both, _) => account.purchases[name] = name
+      (:brought_before, _) => brought.receipts.add(name)
+      (:in_guest, :left_out) => unsaid.add(name)
+      (:in_guest, :nothing) => {}
+      (:in_guest, :hats(count)) => hats += count
+    }
+  }
+
+  written = rules.decode(`{"currencies": {"hats": "sum"}, "purchases": {` + lines.join(",") + "}}")
+  merged = combine(written, account, brought, guest) catch e {
+    expect e is :no_gives(product) and unsaid.has(product)
+    return
+  }
+
+  expect unsaid.is_empty()
+  expect (merged.progress.balances.get("hats")?.paid else 0) == hats
+}
