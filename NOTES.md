@@ -76,8 +76,7 @@ the limits in README.md, and the rule on backups below.
   even one that the account held already. So a restored receipt that's later revoked stays gone too.
 - A receipt is only for two products if the account holds it for another. One that was revoked is
   passed over, whatever its product.
-- A permanent product's `gives` is credited for each new receipt, beside any refund. A consumable may
-  give `{}`.
+- A permanent product's `gives` is credited for each new receipt, beside any refund.
 - A balance is credited if a new receipt, refund or reward names it, even with 0, or with too little
   to be the `highest`. Of the new names, those from receipts come first, then rewards, then refunds.
 - A catch-up is worked out afresh each time, by today's rules, even for a folder that hasn't changed.

@@ -52,7 +52,7 @@ See [example/rules.json](example/rules.json).
 | Section | For each | The rule |
 |-|-|-|
 | `levels` | statistic | Keep the `highest`, the `lowest` or the `sum`. If just one save completed the level, `highest` and `lowest` keep that save's value. |
-| `purchases` | product | `consumable`, or `permanent` with a `refund` for a player who paid in both saves. Either may have `gives`, such as `{"gems": 80}`, which only a catch-up uses. |
+| `purchases` | product | `consumable`, or `permanent` with a `refund` for a player who paid in both saves. Either kind needs `gives` for a catch-up, such as `{"gems": 80}`, or `{}` if there's nothing to credit. A merge doesn't use it. |
 | `currencies` | currency or item | Keep the `sum` or the `highest` of the earned parts. Paid parts are always added. |
 | `rewards` | one-time reward | What it gives. If both saves have it, one copy comes out of the earned sum, down to zero. The rest is forgiven. |
 | `caps` | currency or item, if it has one | The most that its total may be, as a whole amount of 0 or more. It still needs its rule in `currencies`. |
@@ -90,7 +90,7 @@ that a guest brought, and that the game then revoked, stays gone.
 
 | What comes over | How | It needs a rule for |
 |-|-|-|
-| New receipts | Each credits what its product `gives`, as paid. They earn refunds as in a merge. | each one's product, with `gives` if it's consumable |
+| New receipts | Each credits what its product `gives`, as paid. They earn refunds as in a merge. | each one's product, with `gives` |
 | New rewards | What they give, in total, meets the earned balance by its rule. Nothing is taken back. | each one |
 | Levels | As in a merge, except that a `sum` which the account has stays as it is. | each statistic whose two values differ |
 

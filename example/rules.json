@@ -1,7 +1,7 @@
 {
   "levels": { "stars": "highest", "seconds": "lowest", "attempts": "sum" },
   "purchases": {
-    "no_ads": { "kind": "permanent", "refund": { "gems": 100 } },
+    "no_ads": { "kind": "permanent", "refund": { "gems": 100 }, "gives": {} },
     "gem_pouch": { "kind": "consumable", "gives": { "gems": 80 } }
   },
   "currencies": { "coins": "sum", "gems": "sum", "energy": "highest", "reindeer_hat": "sum" },

@@ -91,7 +91,8 @@ const shop = Rules {
     ("tip", :consumable(Consumable { gives: Map() })),
     ("mystery", :consumable(Consumable {})),
     ("sled", :permanent(Permanent { refund: gems(100), gives: gems(5) })),
-    ("no_ads", :permanent(Permanent { refund: gems(100) })),
+    ("no_ads", :permanent(Permanent { refund: gems(100), gives: Map() })),
+    ("hat", :permanent(Permanent {})),
   ]),
 }
 
@@ -106,9 +107,10 @@ test "each receipt gives what its product does" {
   expect bought(shop, receipts_for(["tip", "no_ads"])).is_empty()
 }
 
-test "a receipt's product needs a rule, and a consumable has to say what it gives" {
+test "a receipt's product needs a rule, which has to say what it gives" {
   expect bought(shop, receipts_for(["skin"])) fails Conflict.no_rule("purchases", "skin")
-  expect bought(shop, receipts_for(["mystery"])) fails Conflict.no_gives("mystery")
+  product = each("mystery", "hat")
+  expect bought(shop, receipts_for([product])) fails Conflict.no_gives(product)
 }
 
 test "what the receipts give has to fit" {

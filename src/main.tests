@@ -160,7 +160,8 @@ test "a merge ignores what a product gives" with scenarios {
     (was, now) = each(
       (`, "gives": { "gems": 80 }`, ""),
       (`"gives": { "gems": 80 }`, `"gives": { "gold": 1 }`),
-      (`"permanent",`, `"permanent", "gives": { "gems": 5 },`),
+      (`, "gives": {}`, ""),
+      (`"gives": {}`, `"gives": { "gems": 5 }`),
     )
     expect rules_file.contains(was)
     write_file("rules.json", rules_file.replace(was, now))
@@ -870,7 +871,7 @@ const catch_up_rules = `
   {
     "levels": {"seconds": "lowest", "attempts": "sum"},
     "purchases": {
-      "no_ads": {"kind": "permanent", "refund": {"gems": 100}},
+      "no_ads": {"kind": "permanent", "refund": {"gems": 100}, "gives": {}},
       "pouch": {"kind": "consumable", "gives": {"gems": 80}}
     },
     "currencies": {"coins": "sum", "gems": "sum", "energy": "highest"},

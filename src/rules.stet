@@ -10,10 +10,10 @@ pub type StatRule = highest | lowest | sum
 // refund.
 pub type ProductRule = consumable(Consumable) | permanent(Permanent)
 pub data Consumable { gives: Bundle? = none }
-pub data Permanent { refund: Bundle = Map(), gives: Bundle = Map() }
+pub data Permanent { refund: Bundle = Map(), gives: Bundle? = none }
 pub ProductRule is Json { tag = :member("kind") }
 
-// What a catch-up credits for one receipt, or none if a consumable's rule doesn't say.
+// What a catch-up credits for one receipt, or none if the rule doesn't say.
 pub fn ProductRule.gives(self) -> Bundle? {
   match self {
     :consumable(consumable) => consumable.gives

@@ -36,7 +36,7 @@ def refunds_of_an_item_each(names):
     guest = {"purchases": {f"second {name}": name for name in names}}
     return account, guest, {
         "currencies": dict.fromkeys(names, "sum"),
-        "purchases": {name: {"kind": "permanent", "refund": {name: 1}} for name in names},
+        "purchases": {name: {"kind": "permanent", "refund": {name: 1}, "gives": {}} for name in names},
     }
 
 
@@ -45,7 +45,7 @@ def receipts_for_one_refund_of_many_items(names):
     guest = {"purchases": {f"second {name}": "pack" for name in names}}
     return account, guest, {
         "currencies": dict.fromkeys(names, "sum"),
-        "purchases": {"pack": {"kind": "permanent", "refund": dict.fromkeys(names, 1)}},
+        "purchases": {"pack": {"kind": "permanent", "refund": dict.fromkeys(names, 1), "gives": {}}},
     }
 
 
