@@ -7,7 +7,7 @@ import server/scenarios {
   CommandResult, check_all_or_nothing, check_concurrent, main_host, power_loss, read_file,
   read_file_bytes, run_command, set_disk_fault, start_command, write_file,
 }
-import ./progress { Balance }
+import ./progress { Balance, Progress }
 import ./saves { Account, Guest, Owner, Reservation }
 
 const guest_save: [u8] = embed "../example/guest/save.json"
@@ -1705,5 +1705,62 @@ test "a catch-up waits for a permanent product's rule to say what it gives" with
 
       """
     expect run_command(catching_up("tablet")) == CommandResult { stdout: caught_up + expected }
+  })
+}
+
+fn edit_account(change: fn(edit Account)) {
+  var account = account_in("account")
+  change(edit account)
+  write_file("account/save.json", saves.encode(:account(account)))
+}
+
+fn write_guest_with_no_ads(folder: Str, id: saves.Id, receipts: [Text]) {
+  purchases = Map<Text, Text>.of(receipts, receipt => (receipt, "no_ads"))
+  write_guest(folder, Guest { id, progress: Progress { purchases } })
+}
+
+test "a revoked receipt that another guest restored earns no refund, and needs no rule"
+    with scenarios {
+  with_refunded_guest(() => {
+    edit_account(account => { account.progress.purchases.swap_remove("G1") })
+    write_guest_with_no_ads("second", "g2", ["G1"])
+    write_file("no_products.json", `{"currencies": {"gems": "sum"}}`)
+    expected = """
+      Levels: nothing to add
+      Purchases
+        no_ads: added, with receipt G1
+      One-time rewards: nothing to add
+      Balances
+        gems: 120
+          paid: 120 in the account + 0 as a guest = 120
+
+      """
+    operands = "second account --rules {each("rules.json", "no_products.json")}"
+    heading = "Preview of guest g2 joining account aino. Nothing has been changed.\n"
+    expect run_command("preview {operands}") == CommandResult { stdout: heading + expected }
+    expect run_command("merge {operands}")
+      == CommandResult { stdout: "Guest g2 has joined account aino.\n" + expected }
+  })
+}
+
+test "a new receipt beside a revoked one still earns the refund" with scenarios {
+  with_refunded_guest(() => {
+    edit_account(account => { account.progress.purchases.swap_remove("G1") })
+    write_guest_with_no_ads("third", "g3", ["G1", "H1"])
+    expected = """
+      Guest g3 has joined account aino.
+      Levels: nothing to add
+      Purchases
+        no_ads: added, with receipt G1
+        no_ads: added, with receipt H1
+        no_ads: paid for in both saves, so you get 100 gems
+      One-time rewards: nothing to add
+      Balances
+        gems: 220
+          paid: 120 in the account + 0 as a guest + 100 refunded = 220
+
+      """
+    expect run_command("merge third account --rules rules.json")
+      == CommandResult { stdout: expected }
   })
 }
