@@ -1,9 +1,9 @@
 // Says which writes of a save are safe, and proves that no series of them puts a guest in two
 // accounts, or leaves one that can't be recovered. src/folders.stet requires this of every write. A
 // kill only cuts such a series short, so the rules hold wherever the program is killed. The last
-// three proofs are about catch-ups, and allow for any number of copies of a guest.
+// four proofs are about catch-ups and refunds, and allow for any number of copies of a guest.
 import ./catch_up
-import ./merge { loses_nothing }
+import ./merge { Report, loses_nothing }
 import ./saves { Absorption, Account, Guest, was_brought_receipt, was_brought_reward }
 
 pub spec fn belongs_to(guest: Guest, account_id: Str) -> Bool {
@@ -77,14 +77,25 @@ pub spec fn may_save_guest(was: Guest, now: Guest, account: Account) -> Bool {
     and is_allowed
 }
 
-// The account takes in a guest that's reserved for it and that it doesn't have yet, and loses
-// nothing of either save.
+// Each refund is for one of the folder's receipts that no guest has brought to the account before.
+pub spec fn refunds_only_new(report: Report, was: Account, guest: Guest) -> Bool {
+  every product, _ in report.refunds {
+    any receipt, bought in guest.progress.purchases {
+      bought == product and not was_brought_receipt(was, receipt)
+    }
+  }
+}
+
+// The account takes in a guest that's reserved for it and that it doesn't have yet, loses nothing
+// of either save, and repeats no refund.
 pub spec fn absorbs(was: Account, now: Account, guest: Guest) -> Bool {
   belongs_to(guest, was.id)
     and not has_absorbed(was, guest)
     and has_whole(now, guest)
     and is_bound(guest, now)
     and loses_nothing(now.progress, was.progress, guest.progress)
+    and now.absorbed.get(guest.id) is some(absorption)
+    and refunds_only_new(absorption.report, was, guest)
 }
 
 // The merge's record and each earlier catch-up's are just as they were.
@@ -115,8 +126,8 @@ pub spec fn repeats_nothing(was: Account, now: Account) -> Bool {
     }
 }
 
-// The account catches up with a folder that's its own, records all of it, and ends just that
-// folder's token.
+// The account catches up with a folder that's its own, records all of it, repeats no refund, and
+// ends just that folder's token.
 pub spec fn catches_up(was: Account, now: Account, guest: Guest) -> Bool {
   is_bound(guest, now)
     and has_whole(now, guest)
@@ -125,6 +136,10 @@ pub spec fn catches_up(was: Account, now: Account, guest: Guest) -> Bool {
     and was.absorbed.get(guest.id) is some(before)
     and now.absorbed.get(guest.id) is some(after)
     and keeps_history(before, after)
+    and after.catch_ups.size <= before.catch_ups.size + 1
+    and if after.catch_ups.get(before.catch_ups.size)?.report is some(report) {
+      refunds_only_new(report, was, guest)
+    }
     and every token: Text {
       after.expecting.has(token) == (before.expecting.has(token) and not has_token(guest, token))
     }
@@ -241,4 +256,12 @@ pub proof fn all_that_was_taken_was_brought(account: Account, guest: Guest) {
 
   claim every receipt, _ in guest.progress.purchases { was_brought_receipt(account, receipt) }
   claim every reward in guest.progress.rewards { was_brought_reward(account, reward) }
+}
+
+// So a receipt that has earned a refund never passes `refunds_only_new` again, whatever the game
+// revokes, since that only changes the account's progress.
+pub proof fn a_receipt_stays_brought(was: Account, now: Account, guest: Guest, receipt: Str) {
+  require may_save_account(was, now, guest), was_brought_receipt(was, receipt)
+
+  claim was_brought_receipt(now, receipt)
 }

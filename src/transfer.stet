@@ -52,6 +52,10 @@ fn with_guest(rules: Rules, guest: Guest, account: Account) -> Account {
       and result.absorbed[guest.id].expecting.is_empty()
   }
 
+  claim if succeeds {
+    safety.refunds_only_new(result.absorbed[guest.id].report, account, guest)
+  }
+
   merged = merge.combine(rules, account.progress, guest.progress)
   var combined = Account { ..account, progress: merged.progress }
   combined.expecting.retain((id, _) => id != guest.id)
@@ -295,6 +299,10 @@ fn with_catch_up(rules: Rules, guest: Guest, account: Account) -> CaughtUp {
       and leaves_others_alone(account, result.account, guest)
       and catch_up.loses_nothing(result.account.progress, account.progress)
       and safety.repeats_nothing(account, result.account)
+  }
+
+  claim if succeeds and result.report is some(report) {
+    safety.refunds_only_new(report, account, guest)
   }
 
   is_known = standing.of_catch_up(guest, account) is :committed

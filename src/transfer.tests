@@ -196,3 +196,47 @@ test "any series of catch-ups gives what a ledger does" (
     }
   }
 }
+
+// The store restores any of the player's receipts into any folder, and the game revokes any.
+type Holder = first | second | third | fourth
+type NoAds = n1 | n2 | n3
+
+type RefundStep =
+  | bring(Holder, List<NoAds>)  // By a merge the first time, and after that by a catch-up.
+  | restore(NoAds)
+  | revoke(NoAds)
+
+test "no receipt earns two refunds, in any series of merges, catch-ups and revocations" (
+  steps: List<RefundStep>,
+) {
+  game = rules.decode(model_rules.replace(`"gives": {"gems": 5}`, `"gives": {}`))
+  var account = Account { id: "a", progress: Progress {} }
+  account.progress.purchases["own"] = "no_ads"
+  var brought = Set<NoAds>(), refunds = 0
+  for step in steps {
+    match step {
+      :restore(receipt) => account.progress.purchases[receipt.name] = "no_ads"
+      :revoke(receipt) => account.progress.purchases.retain((held, _) => held != receipt.name)
+      :bring(holder, receipts) => {
+        if receipts.any(
+          one => not brought.has(one) and not account.progress.purchases.has(one.name)
+        ) {
+          refunds += 1
+        }
+
+        brought.extend(receipts)
+        var guest = Guest { id: holder.name, progress: Progress {} }
+        for receipt in receipts { guest.progress.purchases[receipt.name] = "no_ads" }
+        account = if account.absorbed.has(guest.id) {
+          preview_catch_up(game, guest, account).account
+        } else {
+          preview(game, guest, account).account
+        }
+      }
+    }
+
+    gems = account.progress.balances.get("gems")?.paid else 0
+    expect gems <= 100 * brought.size
+    expect gems == 100 * refunds
+  }
+}
