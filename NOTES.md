@@ -33,14 +33,16 @@
 13. A balance that has no cap, or ends within it, comes out just as it would if there were no caps.
 14. While the game holds the lock on the folder that my save is in, no command changes that save,
     however the folder was named.
+15. One receipt never earns me two refunds, in any series of merges, catch-ups and revocations.
 
-Where a save has been copied or lost, or the game has dropped a field, rules 1, 6, 9 and 11 have
-the limits in README.md, and the rule on backups below.
+Where a save has been copied or lost, or the game has dropped a field, rules 1, 6, 9, 11 and 15
+have the limits in README.md, and the rule on backups below.
 
 ## Other rules
 - A rule that's needed and missing refuses the merge. Every currency or item needs one. A reward
   needs one only if both saves have it, and so does a statistic, whoever completed the level. A
-  product needs one only if the account has it and the guest brings a new receipt for it.
+  product needs one only if the account has it and the guest brings a receipt for it that the account
+  doesn't hold and that no guest has brought before.
 - A statistic that only a failed try has is kept, so the game has to record every statistic for a win.
 - A duplicate reward that's been spent comes out of what both saves have earned together, so the
   account can end up with fewer earned coins than it had. The rest is forgiven, and isn't a debt.

@@ -57,10 +57,10 @@ See [example/rules.json](example/rules.json).
 | `rewards` | one-time reward | What it gives. If both saves have it, one copy comes out of the earned sum, down to zero. The rest is forgiven. |
 | `caps` | currency or item, if it has one | The most that its total may be, as a whole amount of 0 or more. It still needs its rule in `currencies`. |
 
-A permanent product is refunded when the account has a receipt for it and the guest brings one that
-the account doesn't have, whatever receipts they share. There's one refund for each product in a
-merge. If the account already holds all of the guest's receipts for the product, there's no refund,
-even for a player who paid twice, since the saves can't show whether one was given before.
+A permanent product is refunded when the account has a receipt for it and the guest brings a *new*
+one, which the account doesn't hold and no guest has brought there before. There's one refund for each
+product in a merge. If none of the guest's receipts for the product is new, there's no refund, even
+for a player who paid twice, since the saves can't always show whether one was given before.
 
 ### Caps
 A merge or a catch-up works out each balance that it lists as if there were no caps, with the same
@@ -143,11 +143,13 @@ The two folders are the only record, so:
   given the copy, it frees a guest that the real account has.
 - **If the game drops an account's `absorbed` field,** that looks like a restored backup, and the
   guest can be added to it a second time. If it drops `catch_ups`, what was revoked can come back.
+  Either way, a revoked receipt can then earn its refund again.
 - **If the account's folder is lost while the guest is reserved,** the guest can only be merged into
   a save with that account's id. There's no forced release, since the account may have committed.
 
 **A merge takes all of a guest's receipts and rewards,** even one that the game has revoked from the
-account. A catch-up leaves out only those that a guest has brought before.
+account. If a guest has brought that receipt before, it earns no refund. A catch-up leaves out only
+those that a guest has brought before.
 
 ## What's proved, and what's tested
 Proved of every write, and so wherever a kill falls between them (src/safety.stet):
@@ -164,6 +166,9 @@ Proved of every write too, however many copies of a guest there are:
 - **A catch-up never lowers a balance,** or loses a completed level, receipt or reward of the account.
 - **A catch-up adds no receipt or reward that a guest has brought before.** The write that credits a
   folder also records it, and no write drops such a record or changes its explanation.
+- **One receipt never earns an account two refunds,** whatever the game revokes. Each refund that a
+  merge or a catch-up records is for a receipt that no guest had brought, and the same write marks it
+  as brought for good.
 - **A copy that has been caught up is never released, and joins no other account.** That assumes one
   copy of the account, and that no two attempts draw the same token (the random id of an attempt).
 - **One copy's catch-up or recovery never spoils another's.** An unfinished catch-up can still be
@@ -173,8 +178,8 @@ Proved of the combined save (src/merge.stet):
 - **A reward that's in both saves counts once,** as the table of rules says, before any cap. No
   balance is below zero.
 - **Just the refunds that are due are paid.** Each paid balance is exactly what the two saves had
-  paid for, plus those refunds. A receipt that the account already holds never earns a refund, and
-  having it in the guest's save too never costs one.
+  paid for, plus those refunds. A receipt that the account already holds, or that a guest has
+  brought before, never earns a refund, and having it in the guest's save too never costs one.
 - **A failed try never replaces a result from a level that the other save completed.** It does add
   to a `sum`, and a statistic that only the failed try has is kept.
 - Each level's statistics follow their rules, and no level, receipt or reward is made up.

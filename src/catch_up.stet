@@ -2,29 +2,10 @@
 // The guest's balances are ignored, since the saves can't show how much of them was counted.
 import ./balances { Credits, Settlement, held }
 import ./levels { is_completed }
-import ./merge { LevelChange, Merged, Report }
-import ./progress { Balance, Level, Progress }
+import ./merge { LevelChange, Merged, Report, new_receipts }
+import ./progress { Balance, Brought, Level, Progress }
 import ./purchases
 import ./rules { Rules }
-
-// All that guests have brought to an account, including what the game has revoked since.
-pub data Brought { receipts: Set<Text> = Set(), rewards: Set<Text> = Set() }
-
-pub fn Brought.of(guest: Progress) -> Brought {
-  claim every receipt: Text { result.receipts.has(receipt) == guest.purchases.has(receipt) }
-
-  Brought { receipts: Set.of(guest.purchases.keys()), rewards: guest.rewards }
-}
-
-pub fn Brought.add(edit self, more: Brought) {
-  claim every name: Text {
-    @receipts.has(name) == ((old @receipts).has(name) or more.receipts.has(name))
-      and @rewards.has(name) == ((old @rewards).has(name) or more.rewards.has(name))
-  }
-
-  @receipts.add_all(more.receipts)
-  @rewards.add_all(more.rewards)
-}
 
 // No balance is lower, and no completed level, receipt or reward of the account is missing.
 pub spec fn loses_nothing(now: Progress, account: Progress) -> Bool {
@@ -146,21 +127,6 @@ pub spec fn can_combine(
     and purchases.receipts_agree(account.purchases, guest.purchases)
     and credits_for(rules, account, brought, guest) returns credits
     and balances.can_credit(rules, account.balances, credits)
-}
-
-fn new_receipts(account: Progress, brought: Brought, guest: Progress) -> Map<Text, Text> {
-  claim every receipt: Text {
-    result.get(receipt)
-      == if account.purchases.has(receipt) or brought.receipts.has(receipt) {
-        none
-      } else {
-        guest.purchases.get(receipt)
-      }
-  }
-
-  guest.purchases.filter((receipt, _) => {
-    not account.purchases.has(receipt) and not brought.receipts.has(receipt)
-  })
 }
 
 fn new_rewards(account: Progress, brought: Brought, guest: Progress) -> Set<Text> {

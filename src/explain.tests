@@ -1,8 +1,8 @@
-import ./progress { Balance, Level }
+import ./progress { Balance, Brought, Level }
 import ./rules { Permanent, Rules }
 
 test "a guest with nothing adds nothing" {
-  expect page(itemized(merge.combine(Rules {}, Progress {}, Progress {}).report)) == """
+  expect page(itemized(merge.combine(Rules {}, Progress {}, Brought {}, Progress {}).report)) == """
     Levels: nothing to add
     Purchases: nothing to add
     One-time rewards: nothing to add
@@ -31,7 +31,7 @@ test "the cases that the example doesn't have" {
     rewards: Set.of(["badge"]),
   }
 
-  expect page(itemized(merge.combine(game, account, guest).report)) == """
+  expect page(itemized(merge.combine(game, account, Brought {}, guest).report)) == """
     Levels
       lake: not completed yet
     Purchases
@@ -56,7 +56,7 @@ fn forest(completed: Bool, seconds: Int?) -> Progress {
 
 fn forest_line(account: Progress, guest: Progress) -> Text {
   game = Rules { levels: Map.of_pairs([("seconds", :lowest)]) }
-  itemized(merge.combine(game, account, guest).report)[1].trim()
+  itemized(merge.combine(game, account, Brought {}, guest).report)[1].trim()
 }
 
 test forest_line {
@@ -97,7 +97,7 @@ test "the sums that a player reads lead from the two saves to the combined one" 
     rewards: Map.of_pairs([("welcome", Map.of_pairs([("coins", reward)]))]),
   }
 
-  merged = merge.combine(game, having(account, "r1"), having(guest, "r2"))
+  merged = merge.combine(game, having(account, "r1"), Brought {}, having(guest, "r2"))
   explanation = page(itemized(merged.report))
   now = merged.progress.balances["coins"]
   expect numbers_in(explanation, "coins:") == [now.earned + now.paid]

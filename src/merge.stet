@@ -1,7 +1,7 @@
 // Works out the combined progress of an account and a guest, and a report of how it came about.
 import ./balances { Settlement, counts_once, follows_cap, held, worth }
 import ./levels { is_completed }
-import ./progress { Balance, Bundle, Level, Progress }
+import ./progress { Balance, Brought, Bundle, Level, Progress }
 import ./purchases
 import ./rules { Rules }
 
@@ -20,6 +20,23 @@ pub data Report {
 }
 
 pub data Merged { progress: Progress, report: Report }
+
+// Returns the guest's receipts that the account doesn't hold, and that no guest has brought it
+// before. Only those can earn a refund.
+pub fn new_receipts(account: Progress, brought: Brought, guest: Progress) -> Map<Text, Text> {
+  claim every receipt: Text {
+    result.get(receipt)
+      == if account.purchases.has(receipt) or brought.receipts.has(receipt) {
+        none
+      } else {
+        guest.purchases.get(receipt)
+      }
+  }
+
+  guest.purchases.filter((receipt, _) => {
+    not account.purchases.has(receipt) and not brought.receipts.has(receipt)
+  })
+}
 
 // Nothing that was completed or paid for in either save is missing from `combined`.
 pub spec fn loses_nothing(combined: Progress, account: Progress, guest: Progress) -> Bool {
@@ -94,9 +111,12 @@ pub spec fn pays_refunds(
   combined: Progress,
   report: Report,
   account: Progress,
+  brought: Brought,
   guest: Progress,
 ) -> Bool {
-  purchases.are_refunds_due(rules, account.purchases, guest.purchases, report.refunds)
+  spec receipts = new_receipts(account, brought, guest)
+
+  purchases.are_refunds_due(rules, account.purchases, receipts, report.refunds)
     and every name: Text {
       held(combined.balances, name).paid
         == held(account.balances, name).paid
@@ -158,6 +178,7 @@ pub spec fn is_fair(
   combined: Progress,
   report: Report,
   account: Progress,
+  brought: Brought,
   guest: Progress,
 ) -> Bool {
   loses_nothing(combined, account, guest)
@@ -165,7 +186,7 @@ pub spec fn is_fair(
     and levels.keeps_wins(rules, combined.levels, account.levels, guest.levels)
     and finds_duplicates(rules, combined, report, account, guest)
     and settles_balances(rules, combined, report, account, guest)
-    and pays_refunds(rules, combined, report, account, guest)
+    and pays_refunds(rules, combined, report, account, brought, guest)
     and reports_levels(combined, report, account, guest)
     and reports_purchases(combined, report, account, guest)
     and reports_new_rewards(combined, report, account)
@@ -173,10 +194,19 @@ pub spec fn is_fair(
 
 // No rule that's needed is missing, no receipt is for two products, and every total fits. The two
 // calls have claims of their own, which say just when they fail and what they return.
-pub spec fn can_combine(rules: Rules, account: Progress, guest: Progress) -> Bool {
+pub spec fn can_combine(
+  rules: Rules,
+  account: Progress,
+  brought: Brought,
+  guest: Progress,
+) -> Bool {
   levels.can_combine(rules, account.levels, guest.levels)
     and purchases.receipts_agree(account.purchases, guest.purchases)
-    and purchases.refunds(rules, account.purchases, guest.purchases) returns refunds
+    and purchases.refunds(
+      rules,
+      account.purchases,
+      new_receipts(account, brought, guest),
+    ) returns refunds
     and balances.duplicates(rules, account.rewards, guest.rewards) returns duplicates
     and balances.can_combine(rules, account.balances, guest.balances, duplicates, refunds)
 }
@@ -198,13 +228,13 @@ fn new_rewards(account: Set<Text>, guest: Set<Text>) -> List<Text> {
   guest.difference(account).keys()
 }
 
-pub fn combine(rules: Rules, account: Progress, guest: Progress) -> Merged {
-  claim succeeds == can_combine(rules, account, guest)
+pub fn combine(rules: Rules, account: Progress, brought: Brought, guest: Progress) -> Merged {
+  claim succeeds == can_combine(rules, account, brought, guest)
   claim if succeeds {
-    is_fair(rules, result.progress, result.report, account, guest)
+    is_fair(rules, result.progress, result.report, account, brought, guest)
   }
 
-  refunds = purchases.refunds(rules, account.purchases, guest.purchases)
+  refunds = purchases.refunds(rules, account.purchases, new_receipts(account, brought, guest))
   duplicates = balances.duplicates(rules, account.rewards, guest.rewards)
   settlements = balances.combine(rules, account.balances, guest.balances, duplicates, refunds)
   progress = Progress {

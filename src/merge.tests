@@ -116,7 +116,7 @@ test "a merge gives what one person would have had" (
   if restores_into_account { restore(guest, edit account) }
   var capped = game()
   if cap is some(most) { capped.caps["coins"] = most }
-  merged = combine(capped, account, guest)
+  merged = combine(capped, account, Brought {}, guest)
 
   fair_share = ledger.earned + ledger.rewards.keys().sum(reward => reward.coins) - ledger.spent
   paid_twice = as_account.has(:buy_no_ads) and as_guest.has(:buy_no_ads)

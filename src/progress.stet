@@ -29,3 +29,22 @@ pub fn Progress.summary(self) -> Text {
 
   counts.join(", ")
 }
+
+// All that guests have brought to an account, including what the game has revoked since.
+pub data Brought { receipts: Set<Text> = Set(), rewards: Set<Text> = Set() }
+
+pub fn Brought.of(guest: Progress) -> Brought {
+  claim every receipt: Text { result.receipts.has(receipt) == guest.purchases.has(receipt) }
+
+  Brought { receipts: Set.of(guest.purchases.keys()), rewards: guest.rewards }
+}
+
+pub fn Brought.add(edit self, more: Brought) {
+  claim every name: Text {
+    @receipts.has(name) == ((old @receipts).has(name) or more.receipts.has(name))
+      and @rewards.has(name) == ((old @rewards).has(name) or more.rewards.has(name))
+  }
+
+  @receipts.add_all(more.receipts)
+  @rewards.add_all(more.rewards)
+}

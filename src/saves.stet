@@ -1,8 +1,7 @@
 // The contents of save.json, which is a guest's save or an account's.
 import json { Json }
-import ./catch_up { Brought }
 import ./merge { Report }
-import ./progress { Progress }
+import ./progress { Brought, Progress }
 
 pub type Id = Text where not it.is_empty(), "can't be blank"
 

@@ -1,5 +1,5 @@
 import ./merge
-import ./progress { Progress }
+import ./progress { Brought, Progress }
 import ./rules { Rules }
 import ./saves { Absorption, Owner, Reservation, Status }
 
@@ -17,7 +17,7 @@ fn expecting(token: Str) -> Account {
 
 fn committed() -> Account {
   var account = plain()
-  report = merge.combine(Rules {}, Progress {}, Progress {}).report
+  report = merge.combine(Rules {}, Progress {}, Brought {}, Progress {}).report
   account.absorbed["g"] = Absorption { guest_progress: Progress {}, report }
   account
 }

@@ -40,11 +40,18 @@ spec fn is_taken(guest: Guest, account: Account) -> Bool {
 
 spec fn is_fair(rules: Rules, now: Account, was: Account, guest: Guest) -> Bool {
   now.absorbed.get(guest.id) is some(absorption)
-    and merge.is_fair(rules, now.progress, absorption.report, was.progress, guest.progress)
+    and merge.is_fair(
+      rules,
+      now.progress,
+      absorption.report,
+      was.progress,
+      was.brought(),
+      guest.progress,
+    )
 }
 
 fn with_guest(rules: Rules, guest: Guest, account: Account) -> Account {
-  claim succeeds == merge.can_combine(rules, account.progress, guest.progress)
+  claim succeeds == merge.can_combine(rules, account.progress, account.brought(), guest.progress)
   claim if succeeds { is_fair(rules, result, account, guest) }
   claim if succeeds {
     has_whole(result, guest)
@@ -56,7 +63,7 @@ fn with_guest(rules: Rules, guest: Guest, account: Account) -> Account {
     safety.refunds_only_new(result.absorbed[guest.id].report, account, guest)
   }
 
-  merged = merge.combine(rules, account.progress, guest.progress)
+  merged = merge.combine(rules, account.progress, account.brought(), guest.progress)
   var combined = Account { ..account, progress: merged.progress }
   combined.expecting.retain((id, _) => id != guest.id)
   combined.absorbed[guest.id] = Absorption { guest_progress: guest.progress, report: merged.report }
@@ -386,6 +393,17 @@ pub fn make_catch_up(rules: Rules, edit pair: Pair) -> CaughtUp {
       reserve(edit pair)
     }
     :committed | :unrecorded => forbid_release(edit pair)
+  }
+
+  // A token changes nothing of what guests have brought.
+  prove every receipt: Text {
+    if saves.was_brought_receipt(pair.account, receipt) {
+      saves.was_brought_receipt(old pair.account, receipt)
+    }
+  }
+
+  prove if outcome.report is some(report) {
+    safety.refunds_only_new(report, pair.account, pair.guest)
   }
 
   prove catches_up(pair.account, outcome.account, pair.guest)
