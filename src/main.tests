@@ -7,7 +7,7 @@ import server/scenarios {
   CommandResult, check_all_or_nothing, check_concurrent, main_host, power_loss, read_file,
   read_file_bytes, run_command, set_disk_fault, start_command, write_file,
 }
-import ./progress { Balance, Progress }
+import ./progress { Balance, Level, Progress }
 import ./saves { Account, Guest, Owner, Reservation }
 
 const guest_save: [u8] = embed "../example/guest/save.json"
@@ -1762,5 +1762,41 @@ test "a new receipt beside a revoked one still earns the refund" with scenarios 
       """
     expect run_command("merge third account --rules rules.json")
       == CommandResult { stdout: expected }
+  })
+}
+
+test "catching up a folder that was taken doesn't undo a correction, until it changes"
+    with scenarios {
+  with_refunded_guest(() => {
+    edit_account(account => {
+      account.progress.levels["forest"].stats["stars"] = 1
+      account.progress.levels.swap_remove("lake")
+    })
+
+    corrected = account_in("account")
+    var played = guest_in("copy")
+    played.progress.levels["fell"] = Level { completed: true, stats: Map.of_pairs([("stars", 1)]) }
+    write_guest("played", played)
+    write_file("empty.json", "\{}")
+
+    folder = each("guest", "copy")
+    command = "catch-up {folder} account --rules {each("rules.json", "empty.json")}"
+    expect run_command("{command} --preview") == CommandResult { stdout: nothing_new }
+    expect run_command(command) == CommandResult { stdout: nothing_new }
+    expect account_in("account") == corrected
+    expect guest_in(folder).status == :absorbed(Owner { account: "aino" })
+
+    expected = """
+      Levels
+        forest: already completed; stars 3 (was 1)
+        lake: completed as a guest; stars 2
+        fell: completed as a guest; stars 1
+      Purchases: nothing to add
+      One-time rewards: nothing to add
+      Balances: nothing to add
+      Other balances and totals stay as the account had them.
+
+      """
+    expect run_command(catching_up("played")) == CommandResult { stdout: caught_up + expected }
   })
 }
