@@ -127,12 +127,13 @@ pub spec fn repeats_nothing(was: Account, now: Account) -> Bool {
 }
 
 // The account catches up with a folder that's its own, records all of it, repeats no refund, and
-// ends just that folder's token.
+// ends just that folder's token. One that it has taken already changes none of its progress.
 pub spec fn catches_up(was: Account, now: Account, guest: Guest) -> Bool {
   is_bound(guest, now)
     and has_whole(now, guest)
     and catch_up.loses_nothing(now.progress, was.progress)
     and repeats_nothing(was, now)
+    and (not has_whole(was, guest) or identical(now.progress, was.progress))
     and was.absorbed.get(guest.id) is some(before)
     and now.absorbed.get(guest.id) is some(after)
     and keeps_history(before, after)

@@ -312,6 +312,10 @@ fn with_catch_up(rules: Rules, guest: Guest, account: Account) -> CaughtUp {
     safety.refunds_only_new(report, account, guest)
   }
 
+  claim if succeeds and has_whole(account, guest) {
+    identical(result.account, account) and result.report is none
+  }
+
   is_known = standing.of_catch_up(guest, account) is :committed
   merged = catch_up.combine(rules, account.progress, account.brought(), guest.progress)
   var outcome = CaughtUp { guest_id: guest.id, account, report: none }

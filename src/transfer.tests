@@ -66,6 +66,8 @@ type Step =
   | play_account(Play)
   | revoke_receipt(Receipt)
   | revoke_reward(Reward)
+  | correct_level(won: Bool, seconds: u8)
+  | remove_level
   | set_cap(Currency, u8?)
   | catch_up(Folder)
 
@@ -87,9 +89,10 @@ fn play(edit progress: Progress, action: Play) {
   }
 }
 
-// What the account should hold, and the name of each receipt and reward that a guest has shown it.
+// What the account should hold, and each folder, receipt and reward that a guest has shown it.
 data Ledger {
   progress: Progress = Progress {},
+  taken: List<(Text, Progress)> = [],  // With each folder's guest id.
   seen: Set<Text> = Set(),
   dropped: Map<Text, Int> = Map(),  // By the latest catch-up.
 }
@@ -98,7 +101,11 @@ fn Ledger.balance(edit self, name: Str) -> edit Balance {
   @progress.balances.get_or_insert(name, Balance {})
 }
 
-fn Ledger.catch_up(edit self, guest: Progress, caps: Map<Text, Amount>) {
+fn Ledger.catch_up(edit self, id: Text, guest: Progress, caps: Map<Text, Amount>) {
+  @dropped.clear()
+  if @taken.has((id, guest)) { return }
+  @taken.push((id, guest))
+
   before = @progress.balances
   var is_owed_refund = @progress.purchases.values().has("no_ads")
   for receipt in Receipt.all {
@@ -123,7 +130,6 @@ fn Ledger.catch_up(edit self, guest: Progress, caps: Map<Text, Amount>) {
   }
 
   // What was just earned goes one at a time, until the rest fits.
-  @dropped.clear()
   for name, cap in caps {
     had = before.get(name)?.earned else 0
     edit now = @progress.balances.get(name) else continue
@@ -158,7 +164,12 @@ test "any series of catch-ups gives what a ledger does" (
   }
 
   seen = Set.of(first.purchases.keys()).union(first.rewards)
-  var ledger = Ledger { progress: account.progress, seen }
+  var ledger = Ledger {
+    progress: account.progress,
+    seen,
+    taken: guests.map(guest => (guest.id, guest.progress)),
+  }
+
   for step in steps + Folder.all.map(folder => Step.catch_up(folder)) {
     match step {
       :play(folder, action) => play(edit guests[Int(folder)].progress, action)
@@ -174,12 +185,21 @@ test "any series of catch-ups gives what a ledger does" (
         account.progress.rewards.swap_remove(reward.name)
         ledger.progress.rewards.swap_remove(reward.name)
       }
+      :correct_level(won, seconds) => {
+        account.progress.levels.clear()
+        record_attempt(edit account.progress, won, seconds, 1)
+        ledger.progress.levels = account.progress.levels
+      }
+      :remove_level => {
+        account.progress.levels.clear()
+        ledger.progress.levels.clear()
+      }
       :set_cap(currency, some(cap)) => game.caps[currency.name] = cap
       :set_cap(currency, none) => game.caps.retain((name, _) => name != currency.name)
       :catch_up(folder) => {
         edit guest = guests[Int(folder)]
         outcome = preview_catch_up(game, guest, account)
-        ledger.catch_up(guest.progress, game.caps)
+        ledger.catch_up(guest.id, guest.progress, game.caps)
         expect outcome.account.progress == ledger.progress
         expect (outcome.report is none) == (account.progress == ledger.progress)
         for currency in Currency.all {
