@@ -34,8 +34,9 @@
 14. While the game holds the lock on the folder that my save is in, no command changes that save,
     however the folder was named.
 15. One receipt never earns me two refunds, in any series of merges, catch-ups and revocations.
+16. Catching up a folder that my account has already taken never changes my progress.
 
-Where a save has been copied or lost, or the game has dropped a field, rules 1, 6, 9, 11 and 15
+Where a save has been copied or lost, or the game has dropped a field, rules 1, 6, 9, 11, 15 and 16
 have the limits in README.md, and the rule on backups below.
 
 ## Other rules
@@ -81,7 +82,8 @@ have the limits in README.md, and the rule on backups below.
 - A permanent product's `gives` is credited for each new receipt, beside any refund.
 - A balance is credited if a new receipt, refund or reward names it, even with 0, or with too little
   to be the `highest`. Of the new names, those from receipts come first, then rewards, then refunds.
-- A catch-up is worked out afresh each time, by today's rules, even for a folder that hasn't changed.
+- Whether a folder was taken goes by all of its progress, balances included, in any order, and not by
+  its status. Such a folder isn't refused for a receipt that the account now holds for another product.
 - A copy of the account from before a catch-up can't release the folder, and can catch it up, just as
   for a merge.
 - `recover` answers for a catch-up that was committed as it does afterward: the guest had already

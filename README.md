@@ -97,13 +97,15 @@ that a guest brought, and that the game then revoked, stays gone.
 Each credited balance needs a rule too. A missing rule, a receipt for two products, or a total or a
 save that's too large refuses the catch-up.
 
+A folder whose progress equals one that the account has already taken for that guest id, by a merge or
+a catch-up, has nothing new and needs no rule, whatever the account now holds.
+
 ### What it leaves behind
 - **The folder** is marked as absorbed, even if nothing was new, and keeps its progress. Until that
   changes, `merge` and `recover` answer that it had already joined, with the merge's explanation.
 - **The account** has one more entry in `absorbed.GUEST.catch_ups`, with the folder's
   `guest_progress` and, if the account gained anything, the `report` that `show` prints. So it grows
-  by about the folder's size each time. A folder that it has taken already, and that has nothing new,
-  adds no entry.
+  by about the folder's size each time. A folder that it has taken already adds no entry.
 - **A kill** before the commit may leave a token in `absorbed.GUEST.expecting`, which stays there.
 
 An account with neither field is written just as before. Earlier versions of savemerge refuse one that
@@ -135,6 +137,8 @@ The two folders are the only record, so:
   reserved until it's merged.
 - **A catch-up doesn't bring** coins that were earned by play, currency with no new receipt, or more
   attempts at a level that the account has counted. Nor does it take off what the folder has spent.
+- **A folder that differs at all from those that were taken is worked out afresh,** so it can bring
+  back a level or a statistic that support has corrected.
 - **A catch-up that's killed may leave no trace,** if the kill came before the first write, or before
   the commit for a folder that was the account's already. `recover` then exits with 1, and names
   `catch-up`. The folder is as it was.
@@ -166,6 +170,7 @@ Proved of every write too, however many copies of a guest there are:
 - **A catch-up never lowers a balance,** or loses a completed level, receipt or reward of the account.
 - **A catch-up adds no receipt or reward that a guest has brought before.** The write that credits a
   folder also records it, and no write drops such a record or changes its explanation.
+- **Catching up a folder that the account has already taken never changes its progress.**
 - **One receipt never earns an account two refunds,** whatever the game revokes. Each refund that a
   merge or a catch-up records is for a receipt that no guest had brought, and the same write marks it
   as brought for good.
@@ -186,7 +191,7 @@ Proved of the combined save (src/merge.stet):
 - **The explanation that's saved is true.** It has each of the guest's levels and receipts, each new
   or duplicate reward, each refund and each balance, with the values from before and after.
 
-Proved of what a catch-up works out (src/catch_up.stet):
+Proved of what a catch-up works out for a folder that hasn't been taken (src/catch_up.stet):
 - **Just the new receipts and rewards are added, and each is credited once,** with the refunds that
   are due, as the table for catching up says, less what a cap drops. Every other balance stays as
   it was.

@@ -276,27 +276,29 @@ spec fn is_caught_up(rules: Rules, outcome: CaughtUp, guest: Guest, account: Acc
     }
 }
 
-// The guest's record gains this folder and its report, unless it has nothing to add to them.
+// The guest's record gains this folder and its report.
 spec fn is_recorded(outcome: CaughtUp, guest: Guest, account: Account) -> Bool {
   account.absorbed.get(guest.id) is some(before)
     and outcome.account.absorbed.get(guest.id) is some(after)
     and safety.keeps_history(before, after)
     and identical(after.expecting, before.expecting)
-    and if after.catch_ups.size == before.catch_ups.size {
-      outcome.report is none
-    } else {
-      after.catch_ups.size == before.catch_ups.size + 1
-        and identical(after.catch_ups[before.catch_ups.size].report, outcome.report)
-    }
+    and after.catch_ups.size == before.catch_ups.size + 1
+    and identical(after.catch_ups[before.catch_ups.size].report, outcome.report)
 }
 
 fn with_catch_up(rules: Rules, guest: Guest, account: Account) -> CaughtUp {
   claim succeeds
     == (has_absorbed(account, guest)
       and not is_taken(guest, account)
-      and catch_up.can_combine(rules, account.progress, account.brought(), guest.progress))
+      and (has_whole(account, guest)
+        or catch_up.can_combine(rules, account.progress, account.brought(), guest.progress)))
 
-  claim if succeeds {
+  // A folder that the account has taken has nothing new, and any other is worked out and recorded.
+  claim if succeeds and has_whole(account, guest) {
+    result.guest_id == guest.id and identical(result.account, account) and result.report is none
+  }
+
+  claim if succeeds and not has_whole(account, guest) {
     is_caught_up(rules, result, guest, account) and is_recorded(result, guest, account)
   }
 
@@ -312,18 +314,16 @@ fn with_catch_up(rules: Rules, guest: Guest, account: Account) -> CaughtUp {
     safety.refunds_only_new(report, account, guest)
   }
 
-  claim if succeeds and has_whole(account, guest) {
-    identical(result.account, account) and result.report is none
-  }
-
-  is_known = standing.of_catch_up(guest, account) is :committed
-  merged = catch_up.combine(rules, account.progress, account.brought(), guest.progress)
+  _ = standing.of_catch_up(guest, account)  // This refuses a guest that isn't this account's.
   var outcome = CaughtUp { guest_id: guest.id, account, report: none }
+
+  // Working it out again would undo any correction that has been made to the account since.
+  if account.absorbed[guest.id].has_taken(guest.progress) { return outcome }
+
+  merged = catch_up.combine(rules, account.progress, account.brought(), guest.progress)
   if catch_up.has_gains(merged.report) {
     outcome.account.progress = merged.progress
     outcome.report = merged.report
-  } else if is_known {
-    return outcome
   }
 
   // A folder with nothing new is recorded too, so that `merge` can tell if it changes again.
@@ -399,7 +399,8 @@ pub fn make_catch_up(rules: Rules, edit pair: Pair) -> CaughtUp {
     :committed | :unrecorded => forbid_release(edit pair)
   }
 
-  // A token changes nothing of what guests have brought.
+  // A token changes nothing of what the account has taken, or of what guests have brought.
+  prove has_whole(pair.account, pair.guest) == has_whole(old pair.account, old pair.guest)
   prove every receipt: Text {
     if saves.was_brought_receipt(pair.account, receipt) {
       saves.was_brought_receipt(old pair.account, receipt)
