@@ -194,6 +194,19 @@ test "a merge whose output is lost says so, and show has the explanation" with s
   })
 }
 
+test "the help is printed, and exits with 4 if it's lost" with scenarios {
+  with_example(() => {
+    command = each("--help", "-h", "help merge", "catch-up --help")
+    printed = run_command(command)
+    expect printed.exit_code == 0 and printed.stderr == ""
+    expect printed.stdout.starts_with("usage: savemerge") and printed.stdout.ends_with("--help\n")
+
+    helping = start_command(command)
+    helping.close_output()
+    expect helping.wait_for_exit(1m) == 4
+  })
+}
+
 test "a merge writes the save that was previewed, and keeps its explanation" with scenarios {
   with_example(() => {
     previewed = run_command("{preview_command} --json").stdout

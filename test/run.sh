@@ -19,6 +19,15 @@ cmp previewed.json account/save.json
 test "$(stat -c %a account/save.json)" = 600
 "$PROGRAM" show guest | grep -qF 'absorbed by account aino'
 
+# Output that's lost exits with 4, even if it's only the help.
+for command in --help "merge --help" "show account"; do
+  echo "$command"
+  code=0
+  "$PROGRAM" $command > /dev/full 2> errors || code=$?
+  test "$code" = 4
+  grep -qF 'output was lost' errors
+done
+
 # Only a plain file that's directly in the folder is a save. Anything else is refused at once, and
 # doesn't keep a folder locked.
 mkdir -p pipe link folder/save.json slots/slot1 outside
