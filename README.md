@@ -28,7 +28,7 @@ collected 600 coins of rewards, and had spent most of them:
 | 1 | Refused, with nothing changed: the guest is another account's or needs the other of `merge` and `catch-up`, a rule is missing, or a folder is in use or was replaced during the wait for a lock. |
 | 2 | A wrong command line, or a file that can't be read. Nothing was changed. |
 | 3 | A write failed. Run `recover`. |
-| 4 | The work was done, but its output was lost. `show` prints the explanation again. |
+| 4 | The work was done, but its output, or the help, was lost. `show` prints the explanation again. |
 
 ## Saves
 Each folder has a `save.json`, like [the guest's](example/guest/save.json) and
@@ -227,9 +227,9 @@ src/main.stet):
   which. Only a write that fails can stop it. It never changes the account's progress or its
   explanations.
 - A merge or a catch-up only commits a reserved guest under a token that it drew itself.
-- Exit codes 1 and 2 mean that no save was written, and 3 that a write failed. Apart from `--help`,
-  0 means that the command was carried out and its output was printed. A command that was carried out
-  exits with 0 or 4.
+- Exit codes 1 and 2 mean that no save was written, and 3 that a write failed. 0 means that the help
+  was printed, or that the command was carried out and its output was printed. A command that was
+  carried out exits with 0 or 4.
 - Each save is read after its folder has been locked, and is written only through the open folder
   whose lock was taken, and never by its path. No write follows one that failed.
 - No index, sum or lookup in savemerge's own code can crash it. Running out of memory can.

@@ -130,14 +130,20 @@ fn run(command: Command) -> Text {
   }
 }
 
+// Returns the exit code. A plain print would end the program with 101 if the output were lost.
+fn print(output: Str) -> u8 {
+  io.write_stdout(output) catch e { return io.report(4, "savemerge: output was lost: {e}") }
+  0
+}
+
 fn main() -> u8 {
   // The exit code says whether anything was changed, and whether a recovery is needed.
   claim if result == 1 or result == 2 { folders.SaveFile.replace never called }
   claim (result == 3) == has_write_failed()
 
-  // Apart from --help, 0 means that the command was carried out and its output was printed.
+  // 0 means that the help was printed, or that the command was carried out and its output was.
   claim if result == 0 {
-    (any cli.read failed e { e.reason is :help })
+    (any cli.read failed e { e.reason is :help } and io.write_stdout returned _)
       or any run returned output { io.write_stdout(output.bytes) returned _ }
   }
 
@@ -145,7 +151,14 @@ fn main() -> u8 {
   claim cli.read failed _ or run called
   claim if run returned _ { result == 0 or result == 4 }
 
-  command = cli.read<Command>("savemerge") catch e { return cli.report(e) }
+  command = cli.read<Command>("savemerge", prints_help: false) catch e {
+    return if e.reason is :help {
+      print(e.help.map(line => "{line}\n").join(""))
+    } else {
+      cli.report(e)
+    }
+  }
+
   output = run(command) catch e {
     exit_code: u8 = match e {
       rules.Conflict(_) | standing.Refusal(_) | folders.InUse(_) => 1
@@ -156,6 +169,5 @@ fn main() -> u8 {
     return io.report(exit_code, "savemerge: {e}")
   }
 
-  io.write_stdout(output) catch e { return io.report(4, "savemerge: output was lost: {e}") }
-  0
+  print(output)
 }
