@@ -1,13 +1,7 @@
 # Notes
 
 ## Open questions
-1. **Should a cap drop what was paid for?** The ticket drops the excess "starting with what was
-   earned", but rule 2 says that I never lose anything that I paid for. The rule is kept: only earned
-   amounts are dropped, so a player who paid for two hats still has two.
-2. **Should a cap lower what the account had before a catch-up?** Rule 10 says that a catch-up never
-   lowers a balance, and that has always covered the earned part as well as the paid. The rule is
-   kept: a catch-up only drops what its own rewards add. So an account that's over a cap stays over
-   it, and 80 new paid gems don't push out 80 earned ones, as they would in a merge.
+None.
 
 ## Rules that must always hold
 1. My guest game goes into one account at most, and only once, wherever the program is killed.
@@ -37,7 +31,8 @@
 16. Catching up a folder that my account has already taken never changes my progress.
 
 Where a save has been copied or lost, or the game has dropped a field, rules 1, 6, 9, 11, 15 and 16
-have the limits in README.md, and the rule on backups below.
+have the limits in README.md, and the rule on backups below. So do rules 2 and 9, where a receipt has
+been restored into another save.
 
 ## Other rules
 - A rule that's needed and missing refuses the merge. Every currency or item needs one. A reward
@@ -97,6 +92,8 @@ have the limits in README.md, and the rule on backups below.
   a cap would have cut it.
 - Where rule 2 or 10 leaves a balance over its cap, the `dropped` line has just what was dropped. If
   that's nothing, there's no such line.
+- A catch-up only drops what its own rewards add. So 80 new paid gems don't push out 80 earned ones,
+  as they would in a merge.
 - A merge caps every balance, even one that only the account has. A catch-up caps only those that it
   credits.
 - A reward counts as collected even if all that it gave was dropped. So it's a duplicate, at its full

@@ -150,6 +150,18 @@ The two folders are the only record, so:
   Either way, a revoked receipt can then earn its refund again.
 - **If the account's folder is lost while the guest is reserved,** the guest can only be merged into
   a save with that account's id. There's no forced release, since the account may have committed.
+- **A reservation doesn't hold off a stale copy.** If the real guest's merge is killed after it's
+  reserved, and an old copy is then merged, `merge` and `recover` refuse the real guest. Its catch-up
+  leaves behind the coins that it earned by play.
+- **A catch-up can miss paid currency.** If a receipt reaches the account first without its gems,
+  because the game or another guest restored it, it isn't new, and the gems never arrive.
+- **One purchase can be credited twice.** If a folder that only restored a receipt is caught up, it
+  credits what the product gives. Merging the guest that bought it then adds its paid balance in full.
+- **A preview's `--json` works as a finished merge** if it's installed as the account's save. The
+  guest is then still free, and can join another account.
+
+**Two Unicode spellings of a name are two names.** A reward `kesä` that has one character for `ä` in
+one save, and two in the other, counts twice, with no warning.
 
 **A merge takes all of a guest's receipts and rewards,** even one that the game has revoked from the
 account. If a guest has brought that receipt before, it earns no refund. A catch-up leaves out only
@@ -171,9 +183,9 @@ Proved of every write too, however many copies of a guest there are:
 - **A catch-up adds no receipt or reward that a guest has brought before.** The write that credits a
   folder also records it, and no write drops such a record or changes its explanation.
 - **Catching up a folder that the account has already taken never changes its progress.**
-- **One receipt never earns an account two refunds,** whatever the game revokes. Each refund that a
-  merge or a catch-up records is for a receipt that no guest had brought, and the same write marks it
-  as brought for good.
+- **One receipt never earns an account two refunds,** whatever the game revokes, so long as it keeps
+  `absorbed`. Each refund that a merge or a catch-up records is for a receipt that no guest had
+  brought, and the same write marks it as brought for good.
 - **A copy that has been caught up is never released, and joins no other account.** That assumes one
   copy of the account, and that no two attempts draw the same token (the random id of an attempt).
 - **One copy's catch-up or recovery never spoils another's.** An unfinished catch-up can still be

@@ -1,4 +1,6 @@
 # Reviews
+Both bugs below have since been fixed, and so have points 3, 12 and 13. The owner has settled that the
+other points stay as they are.
 
 ## 2027-01-09, of 5aceb26
 One bug, which needs unlucky timing. No sum was found that breaks its rule.
