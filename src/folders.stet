@@ -188,9 +188,14 @@ pub fn Pair.open(guest_folder: Path, account_folder: Path) -> Pair {
     }
   }
 
-  // Each is written under the lock of its own folder.
+  // Each is written through the folder that was locked for it.
   claim if succeeds {
-    result.guest_lock.path == guest_folder and result.account_lock.path == account_folder
+    any lock(folder) returned held {
+      folder == guest_folder and identical(held, result.guest_lock)
+    }
+      and any lock(folder) returned held {
+        folder == account_folder and identical(held, result.account_lock)
+      }
   }
 
   if io.is_same_file(guest_folder, account_folder) {
