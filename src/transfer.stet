@@ -411,6 +411,8 @@ pub fn make_catch_up(rules: Rules, edit pair: Pair) -> CaughtUp {
     safety.refunds_only_new(report, pair.account, pair.guest)
   }
 
+  prove safety.repeats_nothing(pair.account, outcome.account)
+  prove is_bound(pair.guest, outcome.account) and has_whole(outcome.account, pair.guest)
   prove catches_up(pair.account, outcome.account, pair.guest)
 
   // The outcome is from before the token was added, so the commit ends that token and no other.
