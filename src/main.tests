@@ -267,18 +267,25 @@ fn account_in(folder: Str) -> Account {
   account
 }
 
-fn write_reserved_guest() {
-  status: saves.Status = :reserved(Reservation { account: "aino", token: "t1" })
-  write_file("guest/save.json", saves.encode(:guest(Guest { ..guest_in("guest"), status })))
-}
+// The last write that a merge made before it was killed.
+type LastWrite = nothing | expected | reserved | committed
 
-fn write_uncommitted_merge() {
-  write_reserved_guest()
-  expecting = Map<Text, Text>.of_pairs([("vieras-7", "t1")])
-  write_file("account/save.json", saves.encode(:account(Account {
-    ..account_in("account"),
-    expecting,
-  })))
+fn write_killed_merge(folder: Str, last_write: LastWrite) {
+  var guest = guest_in(folder)
+  token = "token of {guest.id}"
+  match last_write {
+    :nothing => return
+    :expected | :reserved => {
+      var account = account_in("account")
+      account.expecting[guest.id] = token
+      write_file("account/save.json", saves.encode(:account(account)))
+    }
+    :committed => expect run_command("merge {folder} account --rules rules.json").exit_code == 0
+  }
+
+  if last_write is :expected { return }
+  guest.status = :reserved(Reservation { account: "aino", token })
+  write_file("{folder}/save.json", saves.encode(:guest(guest)))
 }
 
 test "recovery leaves saves alone that had no merge" with scenarios {
@@ -292,7 +299,7 @@ test "recovery leaves saves alone that had no merge" with scenarios {
 test "recovery releases a guest whose merge wasn't committed" with scenarios {
   with_example(() => {
     before = (guest_in("guest"), account_in("account"))
-    write_uncommitted_merge()
+    write_killed_merge("guest", :reserved)
     released = "The merge wasn't made. Guest vieras-7 is released, and free to play.\n"
     expect run_command(recover_command) == CommandResult { stdout: released }
     expect (guest_in("guest"), account_in("account")) == before
@@ -301,9 +308,9 @@ test "recovery releases a guest whose merge wasn't committed" with scenarios {
 
 test "recovery finishes a merge that was committed, and explains it" with scenarios {
   with_example(() => {
-    expect run_command(merge_command).exit_code == 0
-    after = (guest_in("guest"), account_in("account"))
-    write_reserved_guest()
+    absorbed = Guest { ..guest_in("guest"), status: :absorbed(Owner { account: "aino" }) }
+    write_killed_merge("guest", :committed)
+    after = (absorbed, account_in("account"))
     heading = "Guest vieras-7 had already joined account aino.\n"
     expect run_command(recover_command) == CommandResult { stdout: heading + explanation }
     expect (guest_in("guest"), account_in("account")) == after
@@ -326,8 +333,7 @@ test "a guest that was played after the commit keeps what it has bought since" w
 test "a backup of the account can't release a guest that the account has" with scenarios {
   with_example(() => {
     write_file("backup/save.json", account_save)
-    expect run_command(merge_command).exit_code == 0
-    write_reserved_guest()
+    write_killed_merge("guest", :committed)
     refused = run_command("recover guest backup")
     expect refused.exit_code == 1 and refused.stderr.contains("doesn't know of the guest")
     expect guest_in("guest").status is :reserved(_)
@@ -356,7 +362,7 @@ test "whatever fails, recovery leaves the saves as they were or wholly merged" w
   with_example(() => {
     before = (guest_in("guest"), account_in("account"))
     merged = run_command("{preview_command} --json").stdout
-    if each(false, true) { write_uncommitted_merge() }
+    if each(false, true) { write_killed_merge("guest", :reserved) }
 
     exit_code = simulate(() => run_command(merge_command)).exit_code
     expect_guest_in_one_place()
@@ -394,7 +400,8 @@ test "whatever fails, a second account never gets the guest too" with scenarios 
 test "a merge doesn't build on a reservation that a killed run never synced" with scenarios {
   with_example(() => {
     // The account expects the guest, or is an older copy that doesn't know of it.
-    if each(true, false) { write_uncommitted_merge() } else { write_reserved_guest() }
+    write_killed_merge("guest", :reserved)
+    if each(false, true) { write_file("account/save.json", account_save) }
     write_file("guest/staged", read_file_bytes("guest/save.json") else panic("it's missing"))
     write_file("guest/save.json", guest_save)
     main_host().run_function(() => io.rename("guest/staged", "guest/save.json", durable: false))
@@ -407,21 +414,23 @@ test "a merge doesn't build on a reservation that a killed run never synced" wit
 // Each write syncs the file and then its folder.
 const syncs_per_write = 2
 
-fn merge_until_disk_fails(good_syncs: Int, command: Str = merge_command) {
-  set_disk_fault(:error_after(good_syncs))
-  expect run_command(command).exit_code == 3
+// Returns the exit code, which is 3 unless the command ends without needing more syncs than that.
+fn run_until_disk_fails(command: Str, good_syncs: Int) -> Int {
+  set_disk_fault(:error_after(good_syncs), optional: true)
+  ran = run_command(command)
   set_disk_fault(:ok)
+  ran.exit_code
 }
 
 test "a copy of the account from an earlier attempt can't free the guest for a rival"
     with scenarios {
   with_example(() => {
-    merge_until_disk_fails(2 * syncs_per_write)
+    expect run_until_disk_fails(merge_command, 2 * syncs_per_write) == 3
     expect guest_in("guest").status is :reserved(_)
     write_file("backup/save.json", read_file_bytes("account/save.json") else panic("it's missing"))
 
     // The second attempt makes two writes to release the guest, and then the usual four.
-    merge_until_disk_fails(each(0..6 * syncs_per_write))
+    expect run_until_disk_fails(merge_command, each(0..6 * syncs_per_write)) == 3
     _ = run_command("recover guest backup")
     expect_guest_in_one_place()
     _ = run_command(rival_command)
@@ -433,8 +442,8 @@ test "a copy of the account from an earlier attempt can't free the guest for a r
 test "the account can't release a guest that its backup has absorbed" with scenarios {
   with_example(() => {
     write_file("backup/save.json", account_save)
-    merge_until_disk_fails(2 * syncs_per_write)
-    merge_until_disk_fails(2 * syncs_per_write, "merge guest backup --rules rules.json")
+    expect run_until_disk_fails(merge_command, 2 * syncs_per_write) == 3
+    expect run_until_disk_fails("merge guest backup --rules rules.json", 2 * syncs_per_write) == 3
     expect has_guest("backup")
 
     expect run_command(recover_command).exit_code == 1
@@ -446,25 +455,21 @@ test "the account can't release a guest that its backup has absorbed" with scena
   })
 }
 
-// The run may need fewer writes than that, and then it finishes.
-fn run_until_write_fails(command: Str, good_writes: Int) {
-  set_disk_fault(:error_after(good_writes * syncs_per_write), optional: true)
-  _ = run_command(command)
-  set_disk_fault(:ok)
-}
-
 test "wherever merges into copies of an account stop, no copy frees a guest that another has"
     with scenarios {
   with_example(() => {
     // The backup is from before the first attempt, or from after it.
     write_file("backup/save.json", account_save)
-    run_until_write_fails(merge_command, each(0..=4))
+    _ = run_until_disk_fails(merge_command, each(0..=4) * syncs_per_write)
     if each(false, true) {
       write_file("backup/save.json", saves.encode(:account(account_in("account"))))
     }
 
     copies = ["account", "backup"]
-    run_until_write_fails("merge guest {each(copies)} --rules rules.json", each(0..=6))
+    _ = run_until_disk_fails(
+      "merge guest {each(copies)} --rules rules.json",
+      each(0..=6) * syncs_per_write,
+    )
 
     if copies.any(has_guest) {
       for folder in copies {
@@ -484,12 +489,7 @@ test "wherever merges into copies of an account stop, no copy frees a guest that
 test "a recovery that fails can be run again" with scenarios {
   with_example(() => {
     was_committed = each(false, true)
-    if was_committed {
-      expect run_command(merge_command).exit_code == 0
-      write_reserved_guest()
-    } else {
-      write_uncommitted_merge()
-    }
+    write_killed_merge("guest", if was_committed { :committed } else { :reserved })
 
     _ = simulate(() => run_command(recover_command))
     expect_guest_in_one_place()
@@ -557,27 +557,6 @@ fn write_second_guest() {
       }}
       `,
   )
-}
-
-// The last write that a merge made before it was killed.
-type LastWrite = nothing | expected | reserved | committed
-
-fn write_killed_merge(folder: Str, last_write: LastWrite) {
-  var guest = guest_in(folder)
-  token = "token of {guest.id}"
-  match last_write {
-    :nothing => return
-    :expected | :reserved => {
-      var account = account_in("account")
-      account.expecting[guest.id] = token
-      write_file("account/save.json", saves.encode(:account(account)))
-    }
-    :committed => expect run_command("merge {folder} account --rules rules.json").exit_code == 0
-  }
-
-  if last_write is :expected { return }
-  guest.status = :reserved(Reservation { account: "aino", token })
-  write_file("{folder}/save.json", saves.encode(:guest(guest)))
 }
 
 // Recovers the guest, which was `before` until its merge. Returns whether the account has it.
@@ -859,8 +838,8 @@ test "a merge that an earlier version committed keeps its result and explanation
     write_file("account/save.json", earlier_account)
     committed = account_in("account")
     progress = committed.absorbed["g1"].guest_progress
-    write_file("guest/save.json", saves.encode(:guest(Guest { id: "g1", progress })))
-    write_reserved_guest()
+    status: saves.Status = :reserved(Reservation { account: "aino", token: "t1" })
+    write_guest("guest", Guest { id: "g1", status, progress })
 
     as_saved = """
       Levels
@@ -1228,8 +1207,8 @@ test "wherever two copies' catch-ups stop, each can be recovered or finished" wi
   with_copies(() => {
     write_laptop()
     (tablet, laptop) = (guest_in("tablet"), guest_in("laptop"))
-    run_until_write_fails(catching_up("tablet"), each(0..=4))
-    run_until_write_fails(catching_up("laptop"), each(0..=4))
+    _ = run_until_disk_fails(catching_up("tablet"), each(0..=4) * syncs_per_write)
+    _ = run_until_disk_fails(catching_up("laptop"), each(0..=4) * syncs_per_write)
     if each(true, false) { recover_copy("laptop", laptop) }
     recover_copy("tablet", tablet)
 
@@ -1242,7 +1221,7 @@ test "wherever two copies' catch-ups stop, each can be recovered or finished" wi
 test "a folder that was copied while it was reserved is recovered by itself" with scenarios {
   with_copies(() => {
     tablet = guest_in("tablet")
-    run_until_write_fails(catching_up("tablet"), 2)
+    _ = run_until_disk_fails(catching_up("tablet"), 2 * syncs_per_write)
     expect guest_in("tablet").status is :reserved(_)
     expect run_command("merge tablet account --rules rules.json") == refused_as(copy_reason)
 
@@ -1257,13 +1236,13 @@ test "no copy of the account frees a folder that another has caught up" with sce
   with_copies(() => {
     // The backup is from before the first attempt, or from after it.
     write_file("backup/save.json", joined_account)
-    run_until_write_fails(catching_up("tablet"), each(0..=4))
+    _ = run_until_disk_fails(catching_up("tablet"), each(0..=4) * syncs_per_write)
     if each(false, true) {
       write_file("backup/save.json", saves.encode(:account(account_in("account"))))
     }
 
     copies = ["account", "backup"]
-    run_until_write_fails(catching_up("tablet", each(copies)), each(0..=5))
+    _ = run_until_disk_fails(catching_up("tablet", each(copies)), each(0..=5) * syncs_per_write)
     if copies.any(folder => is_credited("tablet", folder)) {
       for folder in copies { _ = run_command("recover tablet {folder}") }
       expect run_command("merge tablet eero --rules rules.json") == refused_as(taken_reason)
