@@ -20,6 +20,7 @@ const merge_command = "merge guest account --rules rules.json"
 const rival_command = "merge guest eero --rules rules.json"
 const recover_command = "recover guest account"
 
+const taken_reason = "this guest is reserved for account aino, or absorbed by it"
 const copy_reason = "the account has already absorbed another copy of this guest; this one isn't caught up, so run `savemerge catch-up`"
 const changed_reason = "the guest has changed since the account absorbed it; both are left as they are until you run `savemerge catch-up`"
 
@@ -71,8 +72,8 @@ test "a missing or damaged save is named" with scenarios {
 }
 
 fn expect_saves_untouched() {
-  expect read_file_bytes("guest/save.json") == guest_save
-  expect read_file_bytes("account/save.json") == account_save
+  expect save_in("guest") == guest_save
+  expect save_in("account") == account_save
 }
 
 test "a preview itemizes the merge, and changes nothing" with scenarios {
@@ -135,9 +136,8 @@ test "a folder's name can be spelled in any of the usual ways" with scenarios {
 test "rules that are incomplete or misspelled are refused" with scenarios {
   with_example(() => {
     write_file("rules.json", `{}`)
-    incomplete = "savemerge: the rules for purchases don't cover no_ads\n"
     command = each(preview_command, merge_command)
-    expect run_command(command) == CommandResult { exit_code: 1, stderr: incomplete }
+    expect run_command(command) == refused_as("the rules for purchases don't cover no_ads")
 
     write_file("rules.json", `{"levels":{"stars":"best"}}`)
     expect run_command(command).exit_code == 2
@@ -178,10 +178,9 @@ test "saves that can't be combined are refused, with the reason" with scenarios 
     )
     changed = guest_save.replace(was, now)
     write_file("guest/save.json", changed)
-    expect run_command(merge_command)
-      == CommandResult { exit_code: 1, stderr: "savemerge: {reason}\n" }
-    expect read_file_bytes("guest/save.json") == changed
-    expect read_file_bytes("account/save.json") == account_save
+    expect run_command(merge_command) == refused_as(reason)
+    expect save_in("guest") == changed
+    expect save_in("account") == account_save
   })
 }
 
@@ -237,8 +236,7 @@ test "an absorbed guest is refused to another account, and its copy to the same 
   with_example(() => {
     expect run_command(merge_command).exit_code == 0
 
-    taken = "savemerge: this guest is reserved for account aino, or absorbed by it\n"
-    expect run_command(rival_command) == CommandResult { exit_code: 1, stderr: taken }
+    expect run_command(rival_command) == refused_as(taken_reason)
 
     write_file("copy/save.json", guest_save)
     expect run_command("merge copy account --rules rules.json") == refused_as(copy_reason)
@@ -255,16 +253,41 @@ test "an account that's restored from a backup can take its guest again" with sc
   })
 }
 
+fn save_in(folder: Str) -> List<u8> {
+  read_file_bytes("{folder}/save.json") else panic("the save is missing")
+}
+
 fn guest_in(folder: Str) -> Guest {
-  contents = read_file_bytes("{folder}/save.json") else panic("the save is missing")
-  :guest(guest) = saves.decode(contents) else panic("it isn't a guest's save")
+  :guest(guest) = saves.decode(save_in(folder)) else panic("it isn't a guest's save")
   guest
 }
 
 fn account_in(folder: Str) -> Account {
-  contents = read_file_bytes("{folder}/save.json") else panic("the save is missing")
-  :account(account) = saves.decode(contents) else panic("it isn't an account's save")
+  :account(account) = saves.decode(save_in(folder)) else panic("it isn't an account's save")
   account
+}
+
+// By its path, each save.json on the machine.
+fn all_saves() -> Map<Text, List<u8>> {
+  main_host().edit_disk(disk => disk.files.filter((path, _) => path.ends_with("/save.json")))
+}
+
+fn copy_save(from: Str, to: Str) { write_file("{to}/save.json", save_in(from)) }
+
+fn write_guest(folder: Str, guest: Guest) {
+  write_file("{folder}/save.json", saves.encode(:guest(guest)))
+}
+
+fn edit_guest(folder: Str, change: fn(edit Guest)) {
+  var guest = guest_in(folder)
+  change(edit guest)
+  write_guest(folder, guest)
+}
+
+fn edit_account(change: fn(edit Account)) {
+  var account = account_in("account")
+  change(edit account)
+  write_file("account/save.json", saves.encode(:account(account)))
 }
 
 // The last write that a merge made before it was killed.
@@ -275,17 +298,13 @@ fn write_killed_merge(folder: Str, last_write: LastWrite) {
   token = "token of {guest.id}"
   match last_write {
     :nothing => return
-    :expected | :reserved => {
-      var account = account_in("account")
-      account.expecting[guest.id] = token
-      write_file("account/save.json", saves.encode(:account(account)))
-    }
+    :expected | :reserved => edit_account(account => { account.expecting[guest.id] = token })
     :committed => expect run_command("merge {folder} account --rules rules.json").exit_code == 0
   }
 
   if last_write is :expected { return }
   guest.status = :reserved(Reservation { account: "aino", token })
-  write_file("{folder}/save.json", saves.encode(:guest(guest)))
+  write_guest(folder, guest)
 }
 
 test "recovery leaves saves alone that had no merge" with scenarios {
@@ -320,19 +339,17 @@ test "recovery finishes a merge that was committed, and explains it" with scenar
 test "a guest that was played after the commit keeps what it has bought since" with scenarios {
   with_example(() => {
     write_killed_merge("guest", :committed)
-    var guest = guest_in("guest")
-    guest.progress.purchases["GPA.2003"] = "gem_pouch"
-    write_file("guest/save.json", saves.encode(:guest(guest)))
-    account = account_in("account")
+    edit_guest("guest", guest => { guest.progress.purchases["GPA.2003"] = "gem_pouch" })
+    before = all_saves()
 
     expect run_command(each(recover_command, merge_command)) == refused_as(changed_reason)
-    expect (guest_in("guest"), account_in("account")) == (guest, account)
+    expect all_saves() == before
   })
 }
 
 test "a backup of the account can't release a guest that the account has" with scenarios {
   with_example(() => {
-    write_file("backup/save.json", account_save)
+    copy_save("account", "backup")
     write_killed_merge("guest", :committed)
     refused = run_command("recover guest backup")
     expect refused.exit_code == 1 and refused.stderr.contains("doesn't know of the guest")
@@ -402,7 +419,7 @@ test "a merge doesn't build on a reservation that a killed run never synced" wit
     // The account expects the guest, or is an older copy that doesn't know of it.
     write_killed_merge("guest", :reserved)
     if each(false, true) { write_file("account/save.json", account_save) }
-    write_file("guest/staged", read_file_bytes("guest/save.json") else panic("it's missing"))
+    write_file("guest/staged", save_in("guest"))
     write_file("guest/save.json", guest_save)
     main_host().run_function(() => io.rename("guest/staged", "guest/save.json", durable: false))
 
@@ -427,7 +444,7 @@ test "a copy of the account from an earlier attempt can't free the guest for a r
   with_example(() => {
     expect run_until_disk_fails(merge_command, 2 * syncs_per_write) == 3
     expect guest_in("guest").status is :reserved(_)
-    write_file("backup/save.json", read_file_bytes("account/save.json") else panic("it's missing"))
+    copy_save("account", "backup")
 
     // The second attempt makes two writes to release the guest, and then the usual four.
     expect run_until_disk_fails(merge_command, each(0..6 * syncs_per_write)) == 3
@@ -441,7 +458,7 @@ test "a copy of the account from an earlier attempt can't free the guest for a r
 
 test "the account can't release a guest that its backup has absorbed" with scenarios {
   with_example(() => {
-    write_file("backup/save.json", account_save)
+    copy_save("account", "backup")
     expect run_until_disk_fails(merge_command, 2 * syncs_per_write) == 3
     expect run_until_disk_fails("merge guest backup --rules rules.json", 2 * syncs_per_write) == 3
     expect has_guest("backup")
@@ -459,11 +476,9 @@ test "wherever merges into copies of an account stop, no copy frees a guest that
     with scenarios {
   with_example(() => {
     // The backup is from before the first attempt, or from after it.
-    write_file("backup/save.json", account_save)
+    copy_save("account", "backup")
     _ = run_until_disk_fails(merge_command, each(0..=4) * syncs_per_write)
-    if each(false, true) {
-      write_file("backup/save.json", saves.encode(:account(account_in("account"))))
-    }
+    if each(false, true) { copy_save("account", "backup") }
 
     copies = ["account", "backup"]
     _ = run_until_disk_fails(
@@ -524,11 +539,7 @@ table Concurrent | arguments: Str {
 
 test "two commands at once act as if one ran after the other" with scenarios {
   with_example(() => {
-    write_file("second/save.json", saves.encode(:guest(Guest {
-      ..guest_in("guest"),
-      id: "second",
-    })))
-
+    write_guest("second", Guest { ..guest_in("guest"), id: "second" })
     check_concurrent(merge_command, each(Concurrent.all).arguments, busy: ["is in use"])
   })
 }
@@ -798,8 +809,7 @@ test "a product that was bought again needs a rule, though a receipt was restore
   account = `{"purchases": {"A1": "sled"}}`
   guest = `{"purchases": {"A1": "sled", "G1": "sled"}}`
   with_progress(account, guest, () => {
-    no_rule = "savemerge: the rules for purchases don't cover sled\n"
-    expect run_command(merge_command) == CommandResult { exit_code: 1, stderr: no_rule }
+    expect run_command(merge_command) == refused_as("the rules for purchases don't cover sled")
   })
 }
 
@@ -961,11 +971,6 @@ const tablet_explanation = """
 
 const caught_up = "Guest g1 has caught up with account aino.\n"
 const nothing_new = "Guest g1 has nothing new for account aino.\n"
-const taken_reason = "this guest is reserved for account aino, or absorbed by it"
-
-fn all_saves() -> List<Text?> {
-  ["account", "tablet", "phone", "eero"].map(folder => read_file("{folder}/save.json"))
-}
 
 test "a copy that was played on is previewed, caught up once, and shown" with scenarios {
   with_copies(() => {
@@ -1004,10 +1009,10 @@ test "a copy that was played on is previewed, caught up once, and shown" with sc
 
 test "a payment that clears late is credited, and one that was revoked stays gone" with scenarios {
   with_copies(() => {
-    var account = account_in("account")
-    account.progress.purchases.swap_remove("G1")
-    account.progress.balances["gems"].paid = 20
-    write_file("account/save.json", saves.encode(:account(account)))
+    edit_account(account => {
+      account.progress.purchases.swap_remove("G1")
+      account.progress.balances["gems"].paid = 20
+    })
 
     expected = """
       Levels: nothing to add
@@ -1048,10 +1053,6 @@ test "a catch-up refuses another account's guest, and one that hasn't joined" wi
   })
 }
 
-fn write_guest(folder: Str, guest: Guest) {
-  write_file("{folder}/save.json", saves.encode(:guest(guest)))
-}
-
 fn expect_already_joined(folder: Str) {
   heading = "Guest g1 had already joined account aino.\n"
   for command in ["merge", "preview"] {
@@ -1071,9 +1072,7 @@ test "every folder that the account took has already joined, until it changes ag
     for folder in ["tablet", "phone"] { expect run_command(catching_up(folder)).exit_code == 0 }
     for folder in ["first", "tablet", "phone"] { expect_already_joined(folder) }
 
-    var tablet = guest_in("tablet")
-    tablet.progress.purchases["G6"] = "pouch"
-    write_guest("tablet", tablet)
+    edit_guest("tablet", tablet => { tablet.progress.purchases["G6"] = "pouch" })
     expect run_command("recover tablet account") == refused_as(changed_reason)
     expect run_command(catching_up("tablet")).exit_code == 0
     expect_already_joined("tablet")
@@ -1225,7 +1224,7 @@ test "a folder that was copied while it was reserved is recovered by itself" wit
     expect guest_in("tablet").status is :reserved(_)
     expect run_command("merge tablet account --rules rules.json") == refused_as(copy_reason)
 
-    write_guest("twin", guest_in("tablet"))
+    copy_save("tablet", "twin")
     expect run_command(each("recover tablet account", catching_up("tablet"))).exit_code == 0
     expect run_command("recover twin account") == CommandResult { stdout: not_caught_up }
     expect guest_in("twin") == tablet
@@ -1235,11 +1234,9 @@ test "a folder that was copied while it was reserved is recovered by itself" wit
 test "no copy of the account frees a folder that another has caught up" with scenarios {
   with_copies(() => {
     // The backup is from before the first attempt, or from after it.
-    write_file("backup/save.json", joined_account)
+    copy_save("account", "backup")
     _ = run_until_disk_fails(catching_up("tablet"), each(0..=4) * syncs_per_write)
-    if each(false, true) {
-      write_file("backup/save.json", saves.encode(:account(account_in("account"))))
-    }
+    if each(false, true) { copy_save("account", "backup") }
 
     copies = ["account", "backup"]
     _ = run_until_disk_fails(catching_up("tablet", each(copies)), each(0..=5) * syncs_per_write)
@@ -1430,7 +1427,7 @@ test "a cap that isn't a whole amount is refused by name" with scenarios {
     before = all_saves()
     refused = run_command(each(merge_command, catching_up("guest")))
     expect refused.exit_code == 2 and refused.stdout == "" and refused.stderr.contains("caps")
-    expect all_saves() == before and guest_in("guest").status is :free
+    expect all_saves() == before
   })
 }
 
@@ -1539,7 +1536,7 @@ type Swap = restore | repoint
 
 // Copies `folder` to `new`, and makes it a link if it's one that will be pointed elsewhere.
 fn prepare_swap(folder: Str, swap: Swap) {
-  write_file("new/save.json", read_file_bytes("{folder}/save.json") else panic("it's missing"))
+  copy_save(folder, "new")
   if swap is :restore { return }
   main_host().run_function(() => {
     io.rename("./{folder}", "old")
@@ -1561,7 +1558,8 @@ fn swap_in(folder: Str, swap: Swap) {
   }
 }
 
-fn save_in(folder: Str) -> List<u8> {
+// Unlike `save_in`, this reads through a folder that's a link.
+fn save_behind_links(folder: Str) -> List<u8> {
   main_host().run_function(() => io.read(system.any_path("{folder}/save.json")))
 }
 
@@ -1584,8 +1582,8 @@ test "a folder that's replaced during the wait for either lock is refused as in 
         == "savemerge: \"{replaced}\" is in use by the game or by another merge\n"
     })
 
-    expect save_in("guest") == guest_save and save_in("account") == account_save
-    expect save_in("old") == save_in(replaced)
+    expect save_behind_links("guest") == guest_save and save_behind_links("account") == account_save
+    expect save_behind_links("old") == save_behind_links(replaced)
   })
 }
 
@@ -1608,8 +1606,8 @@ test "whenever a folder is replaced by one that the game has locked, that one ne
       write_file("guest/save.json", guest_save.replace("GPA.2002", "GPA.2003"))
     }
 
-    before = (save_in("guest"), save_in("account"))
-    played = save_in(replaced)
+    before = (save_behind_links("guest"), save_behind_links("account"))
+    played = save_behind_links(replaced)
     prepare_swap(replaced, swap)
     _game = main_host().run_function(() => io.lock("new/"))
     operation = each(1..=most_file_operations)
@@ -1622,9 +1620,10 @@ test "whenever a folder is replaced by one that the game has locked, that one ne
 
     if operation == most_file_operations { expect swapped is none }  // So none was left out.
     if swapped is none { return }
-    expect save_in(replaced) == played
+    expect save_behind_links(replaced) == played
     if ran.exit_code == 1 or ran.exit_code == 2 {
-      expect (save_in("guest"), save_in("account")) == before and save_in("old") == played
+      expect (save_behind_links("guest"), save_behind_links("account")) == before
+        and save_behind_links("old") == played
     }
   })
 }
@@ -1659,7 +1658,7 @@ fn with_refunded_guest(scene: fn()) {
 
   with_progress(account, two_levels, () => {
     write_file("rules.json", hat_rules)
-    write_guest("copy", guest_in("guest"))
+    copy_save("guest", "copy")
     expect run_command(merge_command).exit_code == 0 and paid_gems() == 120
     scene()
   })
@@ -1698,12 +1697,6 @@ test "a catch-up waits for a permanent product's rule to say what it gives" with
       """
     expect run_command(catching_up("tablet")) == CommandResult { stdout: caught_up + expected }
   })
-}
-
-fn edit_account(change: fn(edit Account)) {
-  var account = account_in("account")
-  change(edit account)
-  write_file("account/save.json", saves.encode(:account(account)))
 }
 
 fn write_guest_with_no_ads(folder: Str, id: saves.Id, receipts: [Text]) {
