@@ -4,6 +4,8 @@ import json
 import os
 import subprocess
 
+from files import write
+
 SMALL, LARGE = 2_000, 32_000
 
 # The large files are 16 times the size, so work that grows with the square takes 256 times as long.
@@ -100,12 +102,6 @@ CATCH_UP_SHAPES = [
     levels_of_a_statistic_each,
     one_level_of_many_statistics,
 ]
-
-
-def write(path, value):
-    os.makedirs(os.path.dirname(path), exist_ok=True)
-    with open(path, "w") as file:
-        json.dump(value, file)
 
 
 # A record of a guest that joined, and then caught up once for each name.

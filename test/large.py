@@ -4,14 +4,10 @@ import json
 import os
 import subprocess
 
+from files import write
+
 COUNT = 100_000  # Of levels, purchases and rewards in each save. Half of them are in both.
 CURRENCIES = 1_000
-
-
-def write(path, value):
-    os.makedirs(os.path.dirname(path), exist_ok=True)
-    with open(path, "w") as file:
-        json.dump(value, file)
 
 
 def write_save(kind, first):

@@ -4,13 +4,9 @@ import json
 import os
 import subprocess
 
+from files import write
+
 ITEMS = [f"item {n}" for n in range(100_000)]
-
-
-def write(path, value):
-    os.makedirs(os.path.dirname(path), exist_ok=True)
-    with open(path, "w") as file:
-        json.dump(value, file)
 
 
 def write_save(kind, progress):
