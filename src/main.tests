@@ -5,28 +5,20 @@ import system
 import tasks
 import server/scenarios {
   CommandResult, check_all_or_nothing, check_concurrent, main_host, power_loss, read_file,
-  read_file_bytes, run_command, set_disk_fault, start_command, write_file,
+  run_command, set_disk_fault, start_command, write_file,
 }
 import ./progress { Balance, Level, Progress }
-import ./saves { Account, Guest, Owner, Reservation }
+import ./saves { Guest, Owner, Reservation }
+import ./scenes/helpers {
+  account_in, all_saves, catching_up, caught_up, changed_reason, copy_reason, copy_save,
+  edit_account, edit_guest, guest_in, merge_command, not_caught_up, nothing_new, paid_gems,
+  preview_command, recover_command, refused_as, rival_command, save_in, taken_reason, write_guest,
+}
 
 const guest_save: [u8] = embed "../example/guest/save.json"
 const account_save: [u8] = embed "../example/account/save.json"
 const rules_file: [u8] = embed "../example/rules.json"
 const explanation: Str = embed "../example/explanation.txt"
-
-const preview_command = "preview guest account --rules rules.json"
-const merge_command = "merge guest account --rules rules.json"
-const rival_command = "merge guest eero --rules rules.json"
-const recover_command = "recover guest account"
-
-const taken_reason = "this guest is reserved for account aino, or absorbed by it"
-const copy_reason = "the account has already absorbed another copy of this guest; this one isn't caught up, so run `savemerge catch-up`"
-const changed_reason = "the guest has changed since the account absorbed it; both are left as they are until you run `savemerge catch-up`"
-
-fn refused_as(reason: Str) -> CommandResult {
-  CommandResult { exit_code: 1, stderr: "savemerge: {reason}\n" }
-}
 
 fn with_example(scene: fn()) {
   files: [(Str, [u8])] = [
@@ -251,43 +243,6 @@ test "an account that's restored from a backup can take its guest again" with sc
     expect run_command(merge_command).exit_code == 0
     expect read_file("account/save.json") == merged
   })
-}
-
-fn save_in(folder: Str) -> List<u8> {
-  read_file_bytes("{folder}/save.json") else panic("the save is missing")
-}
-
-fn guest_in(folder: Str) -> Guest {
-  :guest(guest) = saves.decode(save_in(folder)) else panic("it isn't a guest's save")
-  guest
-}
-
-fn account_in(folder: Str) -> Account {
-  :account(account) = saves.decode(save_in(folder)) else panic("it isn't an account's save")
-  account
-}
-
-// By its path, each save.json on the machine.
-fn all_saves() -> Map<Text, List<u8>> {
-  main_host().edit_disk(disk => disk.files.filter((path, _) => path.ends_with("/save.json")))
-}
-
-fn copy_save(from: Str, to: Str) { write_file("{to}/save.json", save_in(from)) }
-
-fn write_guest(folder: Str, guest: Guest) {
-  write_file("{folder}/save.json", saves.encode(:guest(guest)))
-}
-
-fn edit_guest(folder: Str, change: fn(edit Guest)) {
-  var guest = guest_in(folder)
-  change(edit guest)
-  write_guest(folder, guest)
-}
-
-fn edit_account(change: fn(edit Account)) {
-  var account = account_in("account")
-  change(edit account)
-  write_file("account/save.json", saves.encode(:account(account)))
 }
 
 // The last write that a merge made before it was killed.
@@ -927,10 +882,6 @@ fn with_copies(scene: fn()) {
   scenarios.run(main, autostart: false, files: files, scene)
 }
 
-fn catching_up(folder: Str, account: Str = "account") -> Text {
-  "catch-up {folder} {account} --rules rules.json"
-}
-
 const joined_explanation = """
   Levels
     forest: already completed; seconds 95, attempts 5 (was 3)
@@ -968,9 +919,6 @@ const tablet_explanation = """
   Other balances and totals stay as the account had them.
 
   """
-
-const caught_up = "Guest g1 has caught up with account aino.\n"
-const nothing_new = "Guest g1 has nothing new for account aino.\n"
 
 test "a copy that was played on is previewed, caught up once, and shown" with scenarios {
   with_copies(() => {
@@ -1116,15 +1064,11 @@ test "a restored backup of the account can catch a folder up again" with scenari
   })
 }
 
-const not_caught_up = "The catch-up wasn't made. Guest g1 is as it was, and free to play.\n"
-
 // Whether the account has all that the folder paid for. This doesn't go by its records.
 fn is_credited(folder: Str, account: Str = "account") -> Bool {
   purchases = account_in(account).progress.purchases
   guest_in(folder).progress.purchases.all((receipt, _) => purchases.has(receipt))
 }
-
-fn paid_gems(account: Str = "account") -> Int { account_in(account).progress.balances["gems"].paid }
 
 // Recovers a copy, which was `before` until its catch-up, and checks that it's told the truth.
 fn recover_copy(folder: Str, before: Guest) {
