@@ -9,24 +9,18 @@ import server/scenarios {
 }
 import ./progress { Balance, Level, Progress }
 import ./saves { Guest, Owner, Reservation }
+import ./scenes/fixtures {
+  account_save, catch_up_rules, expect_saves_untouched, explanation, guest_save, hat_rules,
+  joined_account, joined_explanation, rules_file, rules_with_caps, tablet_explanation, with_caps,
+  with_copies, with_example, with_progress, with_refunded_guest, write_laptop, write_second_guest,
+}
 import ./scenes/helpers {
   account_in, all_saves, catching_up, caught_up, changed_reason, copy_reason, copy_save,
   edit_account, edit_guest, guest_in, merge_command, not_caught_up, nothing_new, paid_gems,
   preview_command, recover_command, refused_as, rival_command, save_in, taken_reason, write_guest,
 }
 
-const guest_save: [u8] = embed "../example/guest/save.json"
-const account_save: [u8] = embed "../example/account/save.json"
-const rules_file: [u8] = embed "../example/rules.json"
-const explanation: Str = embed "../example/explanation.txt"
-
-fn with_example(scene: fn()) {
-  files: [(Str, [u8])] = [
-    ("guest/save.json", guest_save),
-    ("account/save.json", account_save),
-    ("eero/save.json", `{"kind":"account","id":"eero","progress":{}}`),
-    ("rules.json", rules_file),
-  ]
+pub fn with_files(files: [(Str, [u8])], scene: fn()) {
   scenarios.run(main, autostart: false, files: files, scene)
 }
 
@@ -61,11 +55,6 @@ test "a missing or damaged save is named" with scenarios {
     expect damaged.exit_code == 2
     expect damaged.stderr.starts_with(`savemerge: "guest/save.json": "progress": line 1: the name`)
   })
-}
-
-fn expect_saves_untouched() {
-  expect save_in("guest") == guest_save
-  expect save_in("account") == account_save
 }
 
 test "a preview itemizes the merge, and changes nothing" with scenarios {
@@ -510,21 +499,6 @@ test "of two accounts that race for a guest and a recovery, one account wins" wi
   })
 }
 
-// A guest with its own id, level and receipt, so that an account shows which guests it has.
-fn write_second_guest() {
-  write_file(
-    "second/save.json",
-    `
-      {"kind": "guest", "id": "vieras-8", "progress": {
-        "levels": {"suo-1": {"completed": true}},
-        "purchases": {"GPA.3001": "gem_pouch"},
-        "balances": {"gems": {"paid": 80}},
-        "rewards": ["welcome"]
-      }}
-      `,
-  )
-}
-
 // Recovers the guest, which was `before` until its merge. Returns whether the account has it.
 fn recover_and_check(folder: Str, before: Guest) -> Bool {
   expect run_command("recover {folder} account").exit_code == 0
@@ -589,26 +563,6 @@ test "a later merge keeps an earlier guest's explanation" with scenarios {
     history = "When guest vieras-7 joined:\n{explanation}\nWhen guest vieras-8 joined:\n"
     expect run_command("show account").stdout.contains(history)
   })
-}
-
-const short_rules = `
-  {
-    "levels": {"seconds": "lowest", "score": "highest", "attempts": "sum"},
-    "purchases": {"no_ads": {"kind": "permanent", "refund": {"gems": 100}}},
-    "currencies": {"gems": "sum"}
-  }
-  `
-
-// Starts with account aino and guest g1, whose progress is given as JSON.
-fn with_progress(account: Str, guest: Str, scene: fn()) {
-  account_file = `{"kind": "account", "id": "aino", "progress": ` + account + "}"
-  guest_file = `{"kind": "guest", "id": "g1", "progress": ` + guest + "}"
-  files: [(Str, [u8])] = [
-    ("account/save.json", account_file),
-    ("guest/save.json", guest_file),
-    ("rules.json", short_rules),
-  ]
-  scenarios.run(main, autostart: false, files: files, scene)
 }
 
 test "a guest's failed try doesn't replace the account's win" with scenarios {
@@ -823,102 +777,6 @@ test "a merge that an earlier version committed keeps its result and explanation
     expect account_in("account") == committed
   })
 }
-
-const catch_up_rules = `
-  {
-    "levels": {"seconds": "lowest", "attempts": "sum"},
-    "purchases": {
-      "no_ads": {"kind": "permanent", "refund": {"gems": 100}, "gives": {}},
-      "pouch": {"kind": "consumable", "gives": {"gems": 80}}
-    },
-    "currencies": {"coins": "sum", "gems": "sum", "energy": "highest"},
-    "rewards": {
-      "welcome": {"coins": 500},
-      "kaamos": {"coins": 40},
-      "juhannus": {"coins": 25},
-      "sauna": {"energy": 5}
-    }
-  }
-  `
-
-// The version before catch-ups wrote this account, when it absorbed guest g1 from the phone.
-const joined_account: [u8] = embed "../test/joined_account.json"
-
-// A free copy of g1, which was played on after the phone had joined.
-const tablet_save = `
-  {"kind": "guest", "id": "g1", "progress": {
-    "levels": {
-      "forest": {"completed": true, "stats": {"seconds": 80, "attempts": 9}},
-      "lake": {"completed": true, "stats": {"seconds": 75, "attempts": 4}},
-      "fell": {"completed": true, "stats": {"seconds": 61, "attempts": 2}}
-    },
-    "purchases": {"G1": "pouch", "G2": "pouch", "G3": "pouch", "G4": "no_ads"},
-    "balances": {"coins": {"earned": 9000}, "gems": {"paid": 15}},
-    "rewards": ["welcome", "juhannus", "kaamos"]
-  }}
-  `
-
-// The folder that joined, after a payment and a reward came late.
-const phone_save = `
-  {"kind": "guest", "id": "g1", "status": {"state": "absorbed", "account": "aino"}, "progress": {
-    "levels": {
-      "forest": {"completed": false, "stats": {"seconds": 4, "attempts": 2}},
-      "lake": {"completed": true, "stats": {"seconds": 70, "attempts": 1}}
-    },
-    "purchases": {"G1": "pouch", "G5": "pouch"},
-    "balances": {"coins": {"earned": 200, "paid": 0}, "gems": {"earned": 0, "paid": 160}},
-    "rewards": ["welcome", "sauna"]
-  }}
-  `
-
-fn with_copies(scene: fn()) {
-  files: [(Str, [u8])] = [
-    ("account/save.json", joined_account),
-    ("tablet/save.json", tablet_save),
-    ("phone/save.json", phone_save),
-    ("eero/save.json", `{"kind":"account","id":"eero","progress":{}}`),
-    ("rules.json", catch_up_rules),
-  ]
-  scenarios.run(main, autostart: false, files: files, scene)
-}
-
-const joined_explanation = """
-  Levels
-    forest: already completed; seconds 95, attempts 5 (was 3)
-    lake: completed as a guest; seconds 70, attempts 1
-  Purchases
-    pouch: added, with receipt G1
-  One-time rewards
-    welcome: collected in both saves, and counted once (500 coins)
-  Balances
-    coins: 300
-      earned: 600 in the account + 200 as a guest - 500 from duplicate rewards = 300
-    gems: 100
-      paid: 20 in the account + 80 as a guest = 100
-    energy: 3
-      earned: the higher of 3 in the account and 0 as a guest = 3
-
-  """
-
-const tablet_explanation = """
-  Levels
-    forest: already completed; seconds 80 (was 95), attempts 5
-    fell: completed as a guest; seconds 61, attempts 2
-  Purchases
-    pouch: added, with receipt G2
-    pouch: added, with receipt G3
-    no_ads: added, with receipt G4
-    no_ads: paid for in both saves, so you get 100 gems
-  One-time rewards
-    kaamos: collected only as a guest, and kept
-  Balances
-    coins: 340
-      earned: 300 in the account + 40 as a guest = 340
-    gems: 360
-      paid: 100 in the account + 160 as a guest + 100 refunded = 360
-  Other balances and totals stay as the account had them.
-
-  """
 
 test "a copy that was played on is previewed, caught up once, and shown" with scenarios {
   with_copies(() => {
@@ -1138,14 +996,6 @@ test "whatever fails, a copy that was credited never joins another account" with
   })
 }
 
-// Another free copy, which shares the tablet's new receipts and has one of its own.
-fn write_laptop() {
-  var laptop = guest_in("tablet")
-  laptop.progress.purchases.swap_remove("G3")
-  laptop.progress.purchases["G7"] = "pouch"
-  write_guest("laptop", laptop)
-}
-
 test "wherever two copies' catch-ups stop, each can be recovered or finished" with scenarios {
   with_copies(() => {
     write_laptop()
@@ -1224,29 +1074,8 @@ test "whatever fails, copies that catch up at once credit each receipt once" wit
   })
 }
 
-fn rules_with_caps(caps: Str) -> Text {
-  `
-    {
-      "purchases": {"pouch": {"kind": "consumable", "gives": {"gems": 80}}},
-      "currencies": {
-        "coins": "sum", "gems": "sum", "energy": "highest", "reindeer_hat": "sum", "keys": "sum",
-        "snowballs": "sum"
-      },
-      "rewards": {"welcome": {"coins": 500}, "kaamos": {"coins": 40, "keys": 5}},
-      "caps": CAPS
-    }
-    `.replace("CAPS", caps)
-}
-
 const usual_caps = `{"coins": 9999, "gems": 200, "energy": 5, "reindeer_hat": 1, "keys": 10}`
 const raised_caps = `{"coins": 50000, "keys": 99}`
-
-fn with_caps(caps: Str, account: Str, guest: Str, scene: fn()) {
-  with_progress(account, guest, () => {
-    write_file("rules.json", rules_with_caps(caps))
-    scene()
-  })
-}
 
 const rich_account = `
   {"rewards": ["welcome"], "balances": {
@@ -1569,42 +1398,6 @@ test "whenever a folder is replaced by one that the game has locked, that one ne
       expect (save_behind_links("guest"), save_behind_links("account")) == before
         and save_behind_links("old") == played
     }
-  })
-}
-
-const hat_rules = `
-  {
-    "levels": {"stars": "highest"},
-    "purchases": {
-      "no_ads": {"kind": "permanent", "refund": {"gems": 100}, "gives": {}},
-      "sauna_hat": {"kind": "permanent"}
-    },
-    "currencies": {"gems": "sum", "hats": "sum"}
-  }
-  `
-
-const two_levels = `
-  {"levels": {
-    "forest": {"completed": true, "stats": {"stars": 3}},
-    "lake": {"completed": true, "stats": {"stars": 2}}
-  }, "purchases": {"G1": "no_ads"}}
-  `
-
-// Guest g1 has joined with two levels, and its receipt G1 earned a refund. `copy` is a free copy.
-fn with_refunded_guest(scene: fn()) {
-  account = `
-    {
-      "levels": {"forest": {"completed": true, "stats": {"stars": 1}}},
-      "purchases": {"A1": "no_ads"},
-      "balances": {"gems": {"paid": 20}}
-    }
-    `
-
-  with_progress(account, two_levels, () => {
-    write_file("rules.json", hat_rules)
-    copy_save("guest", "copy")
-    expect run_command(merge_command).exit_code == 0 and paid_gems() == 120
-    scene()
   })
 }
 
