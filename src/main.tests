@@ -9,6 +9,10 @@ import server/scenarios {
 }
 import ./progress { Balance, Level, Progress }
 import ./saves { Guest, Owner, Reservation }
+import ./scenes/faults {
+  LastWrite, expect_guest_in_one_place, has_guest, is_credited, owners, recover_and_check,
+  recover_copy, run_until_disk_fails, syncs_per_write, write_killed_merge,
+}
 import ./scenes/fixtures {
   account_save, catch_up_rules, expect_saves_untouched, explanation, guest_save, hat_rules,
   joined_account, joined_explanation, rules_file, rules_with_caps, tablet_explanation, with_caps,
@@ -234,23 +238,6 @@ test "an account that's restored from a backup can take its guest again" with sc
   })
 }
 
-// The last write that a merge made before it was killed.
-type LastWrite = nothing | expected | reserved | committed
-
-fn write_killed_merge(folder: Str, last_write: LastWrite) {
-  var guest = guest_in(folder)
-  token = "token of {guest.id}"
-  match last_write {
-    :nothing => return
-    :expected | :reserved => edit_account(account => { account.expecting[guest.id] = token })
-    :committed => expect run_command("merge {folder} account --rules rules.json").exit_code == 0
-  }
-
-  if last_write is :expected { return }
-  guest.status = :reserved(Reservation { account: "aino", token })
-  write_guest(folder, guest)
-}
-
 test "recovery leaves saves alone that had no merge" with scenarios {
   with_example(() => {
     expect run_command(recover_command)
@@ -299,24 +286,6 @@ test "a backup of the account can't release a guest that the account has" with s
     expect refused.exit_code == 1 and refused.stderr.contains("doesn't know of the guest")
     expect guest_in("guest").status is :reserved(_)
   })
-}
-
-// Whether the account has the guest's gem pouch. This goes by what it owns, and not by its records.
-fn has_guest(folder: Str) -> Bool { account_in(folder).progress.purchases.has("GPA.2002") }
-
-fn owners() -> List<Text> {
-  folders: List<Text> = ["account", "eero"]
-  folders.filter(folder => has_guest(folder))
-}
-
-// What has to hold at any moment, even before recovery.
-fn expect_guest_in_one_place() {
-  expect owners().size <= 1
-  match guest_in("guest").status {
-    :free => expect owners().is_empty()
-    :reserved(_) => {}
-    :absorbed(_) => expect owners().size == 1
-  }
 }
 
 test "whatever fails, recovery leaves the saves as they were or wholly merged" with scenarios {
@@ -370,17 +339,6 @@ test "a merge doesn't build on a reservation that a killed run never synced" wit
     _ = simulate(() => run_command(merge_command))
     expect_guest_in_one_place()
   })
-}
-
-// Each write syncs the file and then its folder.
-const syncs_per_write = 2
-
-// Returns the exit code, which is 3 unless the command ends without needing more syncs than that.
-fn run_until_disk_fails(command: Str, good_syncs: Int) -> Int {
-  set_disk_fault(:error_after(good_syncs), optional: true)
-  ran = run_command(command)
-  set_disk_fault(:ok)
-  ran.exit_code
 }
 
 test "a copy of the account from an earlier attempt can't free the guest for a rival"
@@ -497,21 +455,6 @@ test "of two accounts that race for a guest and a recovery, one account wins" wi
     _ = run_command(rival_command)
     expect owners().size == 1
   })
-}
-
-// Recovers the guest, which was `before` until its merge. Returns whether the account has it.
-fn recover_and_check(folder: Str, before: Guest) -> Bool {
-  expect run_command("recover {folder} account").exit_code == 0
-  account = account_in("account")
-  is_in = account.absorbed.has(before.id)
-  status: saves.Status = if is_in { :absorbed(Owner { account: "aino" }) } else { :free }
-  expect guest_in(folder) == Guest { ..before, status }
-  expect not account.expecting.has(before.id)
-  for receipt, _ in before.progress.purchases {
-    expect account.progress.purchases.has(receipt) == is_in
-  }
-
-  is_in
 }
 
 test "one guest's merge or recovery leaves another's killed merge recoverable" with scenarios {
@@ -920,33 +863,6 @@ test "a restored backup of the account can catch a folder up again" with scenari
     expect run_command(catching_up("tablet"))
       == CommandResult { stdout: caught_up + tablet_explanation }
   })
-}
-
-// Whether the account has all that the folder paid for. This doesn't go by its records.
-fn is_credited(folder: Str, account: Str = "account") -> Bool {
-  purchases = account_in(account).progress.purchases
-  guest_in(folder).progress.purchases.all((receipt, _) => purchases.has(receipt))
-}
-
-// Recovers a copy, which was `before` until its catch-up, and checks that it's told the truth.
-fn recover_copy(folder: Str, before: Guest) {
-  // This is read first, since a power cut after the recovery may undo a token that wasn't synced.
-  has_token = not account_in("account").absorbed["g1"].expecting.is_empty()
-  recovery = run_command("recover {folder} account")
-  if is_credited(folder) {
-    expect recovery.stdout.starts_with("Guest g1 had already joined account aino.\n")
-    expect guest_in(folder) == Guest { ..before, status: :absorbed(Owner { account: "aino" }) }
-  } else {
-    expect guest_in(folder) == before
-    expect recovery
-      == if before.status is not :free {
-        refused_as(changed_reason)
-      } else if not has_token {
-        refused_as(copy_reason)  // Nothing was written.
-      } else {
-        CommandResult { stdout: not_caught_up }
-      }
-  }
 }
 
 test "whatever fails, a folder is wholly caught up or as it was, and is credited once"
