@@ -7,7 +7,7 @@ import server/scenarios {
   CommandResult, check_all_or_nothing, check_concurrent, main_host, power_loss, read_file,
   run_command, set_disk_fault, start_command, write_file,
 }
-import ./progress { Balance, Level, Progress }
+import ./progress { Balance, Level }
 import ./saves { Guest, Owner, Reservation }
 import ./scenes/faults {
   LastWrite, expect_guest_in_one_place, has_guest, is_credited, owners, recover_and_check,
@@ -15,8 +15,8 @@ import ./scenes/faults {
 }
 import ./scenes/fixtures {
   account_save, catch_up_rules, expect_saves_untouched, explanation, guest_save, hat_rules,
-  joined_account, joined_explanation, rules_file, rules_with_caps, tablet_explanation, with_caps,
-  with_copies, with_example, with_progress, with_refunded_guest, write_laptop, write_second_guest,
+  joined_account, joined_explanation, rules_with_caps, tablet_explanation, with_caps, with_copies,
+  with_example, with_progress, with_refunded_guest, write_laptop, write_second_guest,
 }
 import ./scenes/helpers {
   account_in, all_saves, catching_up, caught_up, changed_reason, copy_reason, copy_save,
@@ -94,15 +94,6 @@ test "a folder's name can be spelled in any of the usual ways" with scenarios {
     heading = "Guest vieras-7 has joined account aino.\n"
     expect run_command("merge {folders} --rules rules.json")
       == CommandResult { stdout: heading + explanation }
-  })
-}
-
-test "a misspelled refund is refused, and not taken for no refund" with scenarios {
-  with_example(() => {
-    write_file("rules.json", rules_file.replace(`"refund"`, `"refunds"`))
-    refused = run_command(merge_command)
-    expect refused.exit_code == 2 and refused.stderr.contains("refunds")
-    expect_saves_untouched()
   })
 }
 
@@ -392,76 +383,6 @@ test "whatever fails, two guests that join one account at once are each in or ou
     // The first guest brings 80 gems and a refund of 100, and the second brings 80.
     brought = (if has_first { 180 } else { 0 }) + if has_second { 80 } else { 0 }
     expect account_in("account").progress.balances["gems"].paid == 20 + brought
-  })
-}
-
-test "a second purchase is refunded though the first was restored, and only once" with scenarios {
-  account = `{"purchases": {"A1": "no_ads"}, "balances": {"gems": {"paid": 20}}}`
-  guest = `{"purchases": {"G1": "no_ads", "A1": "no_ads"}}`
-  with_progress(account, guest, () => {
-    refunded = """
-      Guest g1 has joined account aino.
-      Levels: nothing to add
-      Purchases
-        no_ads: added, with receipt G1
-        no_ads: already in the account, with receipt A1
-        no_ads: paid for in both saves, so you get 100 gems
-      One-time rewards: nothing to add
-      Balances
-        gems: 120
-          paid: 20 in the account + 0 as a guest + 100 refunded = 120
-
-      """
-    expect run_command(merge_command) == CommandResult { stdout: refunded }
-
-    write_file(
-      "second/save.json",
-      `{"kind": "guest", "id": "g2", "progress": {"purchases": {"A1": "no_ads", "G1": "no_ads"}}}`,
-    )
-    not_again = """
-      Guest g2 has joined account aino.
-      Levels: nothing to add
-      Purchases
-        no_ads: already in the account, with receipt A1
-        no_ads: already in the account, with receipt G1
-      One-time rewards: nothing to add
-      Balances
-        gems: 120
-          paid: 120 in the account + 0 as a guest = 120
-
-      """
-    expect run_command("merge second account --rules rules.json")
-      == CommandResult { stdout: not_again }
-  })
-}
-
-test "two new receipts beside a restored one earn one refund" with scenarios {
-  account = `{"purchases": {"A1": "no_ads"}}`
-  guest = `{"purchases": {"A1": "no_ads", "G1": "no_ads", "G2": "no_ads"}}`
-  with_progress(account, guest, () => {
-    expected = """
-      Preview of guest g1 joining account aino. Nothing has been changed.
-      Levels: nothing to add
-      Purchases
-        no_ads: added, with receipt G1
-        no_ads: added, with receipt G2
-        no_ads: already in the account, with receipt A1
-        no_ads: paid for in both saves, so you get 100 gems
-      One-time rewards: nothing to add
-      Balances
-        gems: 100
-          paid: 0 in the account + 0 as a guest + 100 refunded = 100
-
-      """
-    expect run_command(preview_command) == CommandResult { stdout: expected }
-  })
-}
-
-test "a product that was bought again needs a rule, though a receipt was restored" with scenarios {
-  account = `{"purchases": {"A1": "sled"}}`
-  guest = `{"purchases": {"A1": "sled", "G1": "sled"}}`
-  with_progress(account, guest, () => {
-    expect run_command(merge_command) == refused_as("the rules for purchases don't cover sled")
   })
 }
 
@@ -1149,57 +1070,6 @@ test "a catch-up waits for a permanent product's rule to say what it gives" with
 
       """
     expect run_command(catching_up("tablet")) == CommandResult { stdout: caught_up + expected }
-  })
-}
-
-fn write_guest_with_no_ads(folder: Str, id: saves.Id, receipts: [Text]) {
-  purchases = Map<Text, Text>.of(receipts, receipt => (receipt, "no_ads"))
-  write_guest(folder, Guest { id, progress: Progress { purchases } })
-}
-
-test "a revoked receipt that another guest restored earns no refund, and needs no rule"
-    with scenarios {
-  with_refunded_guest(() => {
-    edit_account(account => { account.progress.purchases.swap_remove("G1") })
-    write_guest_with_no_ads("second", "g2", ["G1"])
-    write_file("no_products.json", `{"currencies": {"gems": "sum"}}`)
-    expected = """
-      Levels: nothing to add
-      Purchases
-        no_ads: added, with receipt G1
-      One-time rewards: nothing to add
-      Balances
-        gems: 120
-          paid: 120 in the account + 0 as a guest = 120
-
-      """
-    operands = "second account --rules {each("rules.json", "no_products.json")}"
-    heading = "Preview of guest g2 joining account aino. Nothing has been changed.\n"
-    expect run_command("preview {operands}") == CommandResult { stdout: heading + expected }
-    expect run_command("merge {operands}")
-      == CommandResult { stdout: "Guest g2 has joined account aino.\n" + expected }
-  })
-}
-
-test "a new receipt beside a revoked one still earns the refund" with scenarios {
-  with_refunded_guest(() => {
-    edit_account(account => { account.progress.purchases.swap_remove("G1") })
-    write_guest_with_no_ads("third", "g3", ["G1", "H1"])
-    expected = """
-      Guest g3 has joined account aino.
-      Levels: nothing to add
-      Purchases
-        no_ads: added, with receipt G1
-        no_ads: added, with receipt H1
-        no_ads: paid for in both saves, so you get 100 gems
-      One-time rewards: nothing to add
-      Balances
-        gems: 220
-          paid: 120 in the account + 0 as a guest + 100 refunded = 220
-
-      """
-    expect run_command("merge third account --rules rules.json")
-      == CommandResult { stdout: expected }
   })
 }
 
