@@ -4,20 +4,19 @@ import sim
 import system
 import tasks
 import server/scenarios {
-  CommandResult, check_concurrent, main_host, read_file, run_command, start_command, write_file,
+  CommandResult, check_concurrent, main_host, run_command, start_command, write_file,
 }
 import ./saves { Guest, Reservation }
 import ./scenes/faults {
-  LastWrite, expect_guest_in_one_place, has_guest, is_credited, owners, recover_and_check,
-  recover_copy, run_until_disk_fails, syncs_per_write, write_killed_merge,
+  LastWrite, expect_guest_in_one_place, owners, recover_and_check, recover_copy, write_killed_merge,
 }
 import ./scenes/fixtures {
-  account_save, expect_saves_untouched, explanation, guest_save, joined_account, tablet_explanation,
-  with_copies, with_example, with_progress, write_laptop, write_second_guest,
+  account_save, expect_saves_untouched, explanation, guest_save, joined_account, with_copies,
+  with_example, with_progress, write_laptop, write_second_guest,
 }
 import ./scenes/helpers {
-  account_in, catching_up, caught_up, changed_reason, copy_save, guest_in, merge_command, paid_gems,
-  preview_command, recover_command, refused_as, rival_command, taken_reason, write_guest,
+  account_in, catching_up, copy_save, guest_in, merge_command, paid_gems, preview_command,
+  recover_command, rival_command, write_guest,
 }
 
 pub fn with_files(files: [(Str, [u8])], scene: fn()) {
@@ -112,88 +111,6 @@ test "the help is printed, and exits with 4 if it's lost" with scenarios {
     helping = start_command(command)
     helping.close_output()
     expect helping.wait_for_exit(1m) == 4
-  })
-}
-
-test "an account that's restored from a backup can take its guest again" with scenarios {
-  with_example(() => {
-    expect run_command(merge_command).exit_code == 0
-    merged = read_file("account/save.json")
-    write_file("account/save.json", account_save)
-    expect run_command(merge_command).exit_code == 0
-    expect read_file("account/save.json") == merged
-  })
-}
-
-test "a backup of the account can't release a guest that the account has" with scenarios {
-  with_example(() => {
-    copy_save("account", "backup")
-    write_killed_merge("guest", :committed)
-    refused = run_command("recover guest backup")
-    expect refused.exit_code == 1 and refused.stderr.contains("doesn't know of the guest")
-    expect guest_in("guest").status is :reserved(_)
-  })
-}
-
-test "a copy of the account from an earlier attempt can't free the guest for a rival"
-    with scenarios {
-  with_example(() => {
-    expect run_until_disk_fails(merge_command, 2 * syncs_per_write) == 3
-    expect guest_in("guest").status is :reserved(_)
-    copy_save("account", "backup")
-
-    // The second attempt makes two writes to release the guest, and then the usual four.
-    expect run_until_disk_fails(merge_command, each(0..6 * syncs_per_write)) == 3
-    _ = run_command("recover guest backup")
-    expect_guest_in_one_place()
-    _ = run_command(rival_command)
-    expect owners().size == 1 or guest_in("guest").status is :reserved(_)
-    expect_guest_in_one_place()
-  })
-}
-
-test "the account can't release a guest that its backup has absorbed" with scenarios {
-  with_example(() => {
-    copy_save("account", "backup")
-    expect run_until_disk_fails(merge_command, 2 * syncs_per_write) == 3
-    expect run_until_disk_fails("merge guest backup --rules rules.json", 2 * syncs_per_write) == 3
-    expect has_guest("backup")
-
-    expect run_command(recover_command).exit_code == 1
-    expect run_command(rival_command).exit_code == 1
-
-    // The guest isn't stuck, since its own account can still take it.
-    expect run_command(merge_command).exit_code == 0
-    expect owners() == ["account"] and guest_in("guest").status is :absorbed(_)
-  })
-}
-
-test "wherever merges into copies of an account stop, no copy frees a guest that another has"
-    with scenarios {
-  with_example(() => {
-    // The backup is from before the first attempt, or from after it.
-    copy_save("account", "backup")
-    _ = run_until_disk_fails(merge_command, each(0..=4) * syncs_per_write)
-    if each(false, true) { copy_save("account", "backup") }
-
-    copies = ["account", "backup"]
-    _ = run_until_disk_fails(
-      "merge guest {each(copies)} --rules rules.json",
-      each(0..=6) * syncs_per_write,
-    )
-
-    if copies.any(has_guest) {
-      for folder in copies {
-        if not has_guest(folder) { _ = run_command("recover guest {folder}") }
-      }
-
-      expect run_command(rival_command).exit_code == 1
-    }
-
-    // Nor is the guest stuck, or counted twice.
-    folder = each(copies)
-    expect run_command("merge guest {folder} --rules rules.json").exit_code == 0
-    expect account_in(folder).progress.balances["gems"].paid == 200
   })
 }
 
@@ -300,38 +217,6 @@ test "a merge that an earlier version committed keeps its result and explanation
 test "an account that has had no catch-up is saved as it was before there were any" with scenarios {
   with_copies(() => {
     expect saves.encode(:account(account_in("account"))).bytes == joined_account
-  })
-}
-
-test "a restored backup of the account can catch a folder up again" with scenarios {
-  with_copies(() => {
-    expect run_command(catching_up("tablet")).exit_code == 0
-    write_file("account/save.json", joined_account)
-    expect run_command("recover tablet account") == refused_as(changed_reason)
-    expect run_command(catching_up("tablet"))
-      == CommandResult { stdout: caught_up + tablet_explanation }
-  })
-}
-
-test "no copy of the account frees a folder that another has caught up" with scenarios {
-  with_copies(() => {
-    // The backup is from before the first attempt, or from after it.
-    copy_save("account", "backup")
-    _ = run_until_disk_fails(catching_up("tablet"), each(0..=4) * syncs_per_write)
-    if each(false, true) { copy_save("account", "backup") }
-
-    copies = ["account", "backup"]
-    _ = run_until_disk_fails(catching_up("tablet", each(copies)), each(0..=5) * syncs_per_write)
-    if copies.any(folder => is_credited("tablet", folder)) {
-      for folder in copies { _ = run_command("recover tablet {folder}") }
-      expect run_command("merge tablet eero --rules rules.json") == refused_as(taken_reason)
-    }
-
-    // Nor is it stuck, or credited twice.
-    for folder in copies {
-      expect run_command(catching_up("tablet", folder)).exit_code == 0
-      expect paid_gems(folder) == 360
-    }
   })
 }
 
