@@ -1,4 +1,5 @@
-// These tests run the real main on a simulated machine.
+// These tests run the real main on a simulated machine. The ones here are about the command line,
+// and src/scenes/ has a file for each of the other rules.
 import server/scenarios { CommandResult, run_command, start_command, write_file }
 import ./scenes/fixtures { expect_saves_untouched, explanation, guest_save, with_example }
 import ./scenes/helpers { merge_command }

@@ -1,5 +1,6 @@
 // A catch-up credits what's new in a folder, once, and refuses what it can't work out.
 import server/scenarios { CommandResult, run_command, write_file }
+import ../main { with_files }
 import ../progress { Balance, Level }
 import ../saves { Guest, Owner, Reservation }
 import ./fixtures {
@@ -8,7 +9,7 @@ import ./fixtures {
 }
 import ./helpers {
   account_in, all_saves, catching_up, caught_up, changed_reason, copy_reason, edit_account,
-  edit_guest, guest_in, nothing_new, refused_as, taken_reason, write_guest,
+  edit_guest, guest_in, not_caught_up, nothing_new, refused_as, taken_reason, write_guest,
 }
 
 test "a copy that was played on is previewed, caught up once, and shown" with scenarios {
@@ -203,6 +204,58 @@ test "a catch-up waits for a permanent product's rule to say what it gives" with
           paid: 120 in the account + 0 as a guest + 100 refunded = 220
         hats: 1
           paid: 0 in the account + 1 as a guest = 1
+      Other balances and totals stay as the account had them.
+
+      """
+    expect run_command(catching_up("tablet")) == CommandResult { stdout: caught_up + expected }
+  })
+}
+
+test "a released folder is caught up once its product's gives isn't null" with scenarios {
+  game = `
+    {
+      "purchases": {"no_ads": {"kind": "permanent", "gives": GIVES}},
+      "currencies": {"coins": "sum"},
+      "rewards": {"kaamos": {"coins": 40}},
+      "caps": {"coins": 200}
+    }
+    `
+
+  tablet = `
+    {
+      "kind": "guest", "id": "g1", "status": {"state": "reserved", "account": "aino", "token": "t2"},
+      "progress": {"purchases": {"T1": "no_ads"}, "rewards": ["kaamos"]}
+    }
+    `
+
+  account = `
+    {
+      "kind": "account", "id": "aino", "progress": {"balances": {"coins": {"earned": 300}}},
+      "absorbed": {"g1": {"guest_progress": {}, "expecting": ["t2"], "report": {
+        "levels": {}, "new_purchases": {}, "shared_purchases": {}, "refunds": {},
+        "new_rewards": [], "duplicate_rewards": {}, "balances": {}
+      }}}
+    }
+    `
+
+  with_files([("tablet/save.json", tablet), ("account/save.json", account)], () => {
+    expect run_command("recover tablet account") == CommandResult { stdout: not_caught_up }
+
+    write_file("rules.json", game.replace("GIVES", "null"))
+    expect run_command(catching_up("tablet"))
+      == refused_as("the rules for purchases don't say what no_ads gives")
+
+    write_file("rules.json", game.replace("GIVES", `{}`))
+    expected = """
+      Levels: nothing to add
+      Purchases
+        no_ads: added, with receipt T1
+      One-time rewards
+        kaamos: collected only as a guest, and kept
+      Balances
+        coins: 300
+          earned: 300 in the account + 40 as a guest = 340
+          dropped: 40 over the cap of 200
       Other balances and totals stay as the account had them.
 
       """

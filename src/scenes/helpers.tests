@@ -14,6 +14,7 @@ pub fn catching_up(folder: Str, account: Str = "account") -> Text {
 pub const taken_reason = "this guest is reserved for account aino, or absorbed by it"
 pub const copy_reason = "the account has already absorbed another copy of this guest; this one isn't caught up, so run `savemerge catch-up`"
 pub const changed_reason = "the guest has changed since the account absorbed it; both are left as they are until you run `savemerge catch-up`"
+pub const backup_reason = "this copy of the account doesn't know of the guest, so it can't release it; use the current copy, or merge into this one"
 
 pub fn refused_as(reason: Str) -> CommandResult {
   CommandResult { exit_code: 1, stderr: "savemerge: {reason}\n" }
@@ -21,7 +22,6 @@ pub fn refused_as(reason: Str) -> CommandResult {
 
 pub const caught_up = "Guest g1 has caught up with account aino.\n"
 pub const nothing_new = "Guest g1 has nothing new for account aino.\n"
-
 pub const not_caught_up = "The catch-up wasn't made. Guest g1 is as it was, and free to play.\n"
 
 pub fn save_in(folder: Str) -> List<u8> {

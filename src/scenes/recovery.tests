@@ -11,12 +11,12 @@ import ./faults {
 }
 import ./fixtures {
   account_save, expect_saves_untouched, explanation, guest_save, with_copies, with_example,
-  write_laptop, write_second_guest,
+  with_progress, write_laptop, write_second_guest,
 }
 import ./helpers {
-  account_in, all_saves, catching_up, changed_reason, copy_reason, copy_save, edit_guest, guest_in,
-  merge_command, not_caught_up, paid_gems, preview_command, recover_command, refused_as,
-  rival_command, save_in,
+  account_in, all_saves, backup_reason, catching_up, changed_reason, copy_reason, copy_save,
+  edit_guest, guest_in, merge_command, not_caught_up, paid_gems, preview_command, recover_command,
+  refused_as, rival_command, save_in,
 }
 
 test "recovery leaves saves alone that had no merge" with scenarios {
@@ -34,6 +34,60 @@ test "recovery releases a guest whose merge wasn't committed" with scenarios {
     released = "The merge wasn't made. Guest vieras-7 is released, and free to play.\n"
     expect run_command(recover_command) == CommandResult { stdout: released }
     expect (guest_in("guest"), account_in("account")) == before
+  })
+}
+
+test "a guest that only the current account can release goes on to be merged" with scenarios {
+  account = `{"balances": {"coins": {"earned": 100}, "hats": {"paid": 1}}, "rewards": ["welcome"]}`
+  guest = `
+    {"balances": {"coins": {"earned": 50}, "hats": {"earned": 1, "paid": 1}}, "rewards": ["welcome"]}
+    `
+
+  game = `
+    {
+      "currencies": {"coins": "sum", "hats": "sum"},
+      "rewards": {"welcome": {"coins": 500}},
+      "caps": {"hats": 1}
+    }
+    `
+
+  with_progress(account, guest, () => {
+    write_file("rules.json", game)
+    copy_save("account", "backup")
+    write_killed_merge("guest", :reserved)
+    expect run_command("recover guest backup") == refused_as(backup_reason)
+    expect run_command(recover_command) == CommandResult {
+      stdout: "The merge wasn't made. Guest g1 is released, and free to play.\n",
+    }
+
+    expected = """
+      Levels: nothing to add
+      Purchases: nothing to add
+      One-time rewards
+        welcome: collected in both saves, and counted once (500 coins)
+      Balances
+        coins: 0
+          earned: 100 in the account + 50 as a guest - 150 from duplicate rewards = 0
+          forgiven: 350 from duplicate rewards, already spent
+        hats: 2
+          earned: 0 in the account + 1 as a guest = 1
+          paid: 1 in the account + 1 as a guest = 2
+          dropped: 1 over the cap of 1
+
+      """
+    expect run_command(merge_command)
+      == CommandResult { stdout: "Guest g1 has joined account aino.\n" + expected }
+    expect run_command(recover_command)
+      == CommandResult { stdout: "Guest g1 had already joined account aino.\n" + expected }
+
+    shown = """
+      Guest g1, absorbed by account aino
+        0 completed levels, 0 purchases, 1 one-time reward
+        coins: 50 earned, 0 paid
+        hats: 1 earned, 1 paid
+
+      """
+    expect run_command("show guest") == CommandResult { stdout: shown }
   })
 }
 
