@@ -16,8 +16,9 @@ pub spec fn belongs_to(guest: Guest, account_id: Str) -> Bool {
 
 pub spec fn has_absorbed(account: Account, guest: Guest) -> Bool { account.absorbed.has(guest.id) }
 
-// The account's record of the merge, or of a catch-up, has all that the guest's own save does.
-pub spec fn has_whole(account: Account, guest: Guest) -> Bool {
+// The account has taken this folder: its record of the merge, or of a catch-up, has all that the
+// guest's own save does. It's written apart from `Absorption.has_taken`, which it checks.
+pub spec fn has_taken(account: Account, guest: Guest) -> Bool {
   account.absorbed.get(guest.id) is some(absorption)
     and (absorption.guest_progress == guest.progress
       or any later in absorption.catch_ups { later.guest_progress == guest.progress })
@@ -68,7 +69,7 @@ pub spec fn may_save_guest(was: Guest, now: Guest, account: Account) -> Bool {
           and not is_catching_up(now, account)
       }
     :absorbed(_) =>
-      belongs_to(now, account.id) and (has_whole(account, was) or was.status is :absorbed(_))
+      belongs_to(now, account.id) and (has_taken(account, was) or was.status is :absorbed(_))
   }
 
   now.id == was.id
@@ -91,7 +92,7 @@ pub spec fn refunds_only_new(report: Report, was: Account, guest: Guest) -> Bool
 pub spec fn absorbs(was: Account, now: Account, guest: Guest) -> Bool {
   belongs_to(guest, was.id)
     and not has_absorbed(was, guest)
-    and has_whole(now, guest)
+    and has_taken(now, guest)
     and is_bound(guest, now)
     and loses_nothing(now.progress, was.progress, guest.progress)
     and now.absorbed.get(guest.id) is some(absorption)
@@ -130,10 +131,10 @@ pub spec fn repeats_nothing(was: Account, now: Account) -> Bool {
 // ends just that folder's token. One that it has taken already changes none of its progress.
 pub spec fn catches_up(was: Account, now: Account, guest: Guest) -> Bool {
   is_bound(guest, now)
-    and has_whole(now, guest)
+    and has_taken(now, guest)
     and catch_up.loses_nothing(now.progress, was.progress)
     and repeats_nothing(was, now)
-    and (not has_whole(was, guest) or identical(now.progress, was.progress))
+    and (not has_taken(was, guest) or identical(now.progress, was.progress))
     and was.absorbed.get(guest.id) is some(before)
     and now.absorbed.get(guest.id) is some(after)
     and keeps_history(before, after)
@@ -185,7 +186,7 @@ pub spec fn agree(guest: Guest, account: Account) -> Bool {
 // which is what `transfer.recover` needs.
 pub spec fn is_recoverable(guest: Guest, account: Account) -> Bool {
   if has_absorbed(account, guest) {
-    is_bound(guest, account) and has_whole(account, guest)
+    is_bound(guest, account) and has_taken(account, guest)
   } else {
     not belongs_to(guest, account.id) or expects(account, guest)
   }
@@ -234,7 +235,7 @@ pub proof fn no_copy_is_spoiled(was: Account, now: Account, guest: Guest, any_co
   require may_save_account(was, now, guest), has_absorbed(was, any_copy)
 
   claim has_absorbed(now, any_copy)
-  claim if has_whole(was, any_copy) { has_whole(now, any_copy) }
+  claim if has_taken(was, any_copy) { has_taken(now, any_copy) }
 
   // Its token only ends with a commit under that token.
   claim if expects(was, any_copy) and not expects(now, any_copy) {
@@ -253,7 +254,7 @@ pub proof fn a_bound_copy_joins_no_other(guest: Guest, own: Account, was: Accoun
 
 // With `no_copy_is_spoiled`, this makes a folder's receipts and rewards count as brought for good.
 pub proof fn all_that_was_taken_was_brought(account: Account, guest: Guest) {
-  require has_whole(account, guest)
+  require has_taken(account, guest)
 
   claim every receipt, _ in guest.progress.purchases { was_brought_receipt(account, receipt) }
   claim every reward in guest.progress.rewards { was_brought_reward(account, reward) }

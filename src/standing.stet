@@ -10,7 +10,7 @@ pub type Standing =
   | unrecorded
 
 pub type Refusal =
-  | taken(account: Text)
+  | held_by(account: Text)
   | copy_of_absorbed
   | played_since
   | older_account
@@ -19,7 +19,7 @@ pub type Refusal =
 pub Refusal is Shown {
   fn text(self) -> LogLine {
     match self {
-      :taken(account) => "this guest is reserved for account {account}, or absorbed by it"
+      :held_by(account) => "this guest is reserved for account {account}, or absorbed by it"
       :copy_of_absorbed => "the account has already absorbed another copy of this guest; this one isn't caught up, so run `savemerge catch-up`"
       :played_since => "the guest has changed since the account absorbed it; both are left as they are until you run `savemerge catch-up`"
       :older_account => "this copy of the account doesn't know of the guest, so it can't release it; use the current copy, or merge into this one"
@@ -29,7 +29,7 @@ pub Refusal is Shown {
 }
 
 fn check_holder(guest: Guest, account: Account) {
-  if guest.holder() is some(holder) and holder != account.id { fail Refusal.taken(holder) }
+  if guest.holder() is some(holder) and holder != account.id { fail Refusal.held_by(holder) }
 }
 
 // How far a catch-up has got, for a folder whose guest id the account has absorbed.

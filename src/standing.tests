@@ -37,7 +37,7 @@ test "an older copy of the account doesn't pass for one that never committed" {
 
 test "another account can't have the guest" {
   other = Account { ..expecting("t1"), id: "eero" }
-  expect of(guest(each(reserved, absorbed)), other) fails Refusal.taken("aino")
+  expect of(guest(each(reserved, absorbed)), other) fails Refusal.held_by("aino")
 }
 
 test "a guest that isn't the one that was absorbed is refused" {

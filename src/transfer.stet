@@ -21,7 +21,7 @@ import ./folders { Pair, WriteFailed, has_write_failed }
 import ./merge { Report }
 import ./rules { Conflict, Rules }
 import ./safety {
-  belongs_to, catches_up, expects, has_absorbed, has_whole, is_bound, is_catching_up,
+  belongs_to, catches_up, expects, has_absorbed, has_taken, is_bound, is_catching_up,
   is_recoverable, is_unchanged, leaves_others_alone, may_save_account,
 }
 import ./saves { Absorption, Account, CatchUp, Guest, Owner, Reservation }
@@ -33,8 +33,7 @@ spec fn is_complete(pair: Pair) -> Bool {
     and has_absorbed(pair.account, pair.guest)
 }
 
-// The guest is another account's.
-spec fn is_taken(guest: Guest, account: Account) -> Bool {
+spec fn belongs_to_another(guest: Guest, account: Account) -> Bool {
   guest.status is not :free and not belongs_to(guest, account.id)
 }
 
@@ -54,7 +53,7 @@ fn with_guest(rules: Rules, guest: Guest, account: Account) -> Account {
   claim succeeds == merge.can_combine(rules, account.progress, account.brought(), guest.progress)
   claim if succeeds { is_fair(rules, result, account, guest) }
   claim if succeeds {
-    has_whole(result, guest)
+    has_taken(result, guest)
       and leaves_others_alone(account, result, guest)
       and result.absorbed[guest.id].expecting.is_empty()
   }
@@ -154,7 +153,7 @@ fn release(edit pair: Pair) {
 }
 
 fn commit(edit pair: Pair, combined: Account) {
-  proved require belongs_to(pair.guest, pair.account.id), has_whole(combined, pair.guest)
+  proved require belongs_to(pair.guest, pair.account.id), has_taken(combined, pair.guest)
   proved require may_save_account(pair.account, combined, pair.guest)
   claim fails == has_write_failed()
 
@@ -188,9 +187,9 @@ spec fn is_outcome(rules: Rules, outcome: Outcome, guest: Guest, account: Accoun
 pub fn preview(rules: Rules, guest: Guest, account: Account) -> Outcome {
   claim succeeds
     == if has_absorbed(account, guest) {
-      is_bound(guest, account) and has_whole(account, guest)
+      is_bound(guest, account) and has_taken(account, guest)
     } else {
-      not is_taken(guest, account) and can_absorb(rules, guest, account)
+      not belongs_to_another(guest, account) and can_absorb(rules, guest, account)
     }
 
   claim if succeeds { is_outcome(rules, result, guest, account) }
@@ -289,22 +288,22 @@ spec fn is_recorded(outcome: CaughtUp, guest: Guest, account: Account) -> Bool {
 fn with_catch_up(rules: Rules, guest: Guest, account: Account) -> CaughtUp {
   claim succeeds
     == (has_absorbed(account, guest)
-      and not is_taken(guest, account)
-      and (has_whole(account, guest)
+      and not belongs_to_another(guest, account)
+      and (has_taken(account, guest)
         or catch_up.can_combine(rules, account.progress, account.brought(), guest.progress)))
 
   // A folder that the account has taken has nothing new, and any other is worked out and recorded.
-  claim if succeeds and has_whole(account, guest) {
+  claim if succeeds and has_taken(account, guest) {
     result.guest_id == guest.id and identical(result.account, account) and result.report is none
   }
 
-  claim if succeeds and not has_whole(account, guest) {
+  claim if succeeds and not has_taken(account, guest) {
     is_caught_up(rules, result, guest, account) and is_recorded(result, guest, account)
   }
 
   claim if succeeds {
     result.account.id == account.id
-      and has_whole(result.account, guest)
+      and has_taken(result.account, guest)
       and leaves_others_alone(account, result.account, guest)
       and catch_up.loses_nothing(result.account.progress, account.progress)
       and safety.repeats_nothing(account, result.account)
@@ -357,7 +356,7 @@ pub fn make_catch_up(rules: Rules, edit pair: Pair) -> CaughtUp {
   claim if succeeds {
     identical(result.account, pair.account)
       and is_complete(pair)
-      and has_whole(pair.account, pair.guest)
+      and has_taken(pair.account, pair.guest)
   }
 
   // It does just what the preview says, unless a write fails, and refuses what the preview does.
@@ -400,7 +399,7 @@ pub fn make_catch_up(rules: Rules, edit pair: Pair) -> CaughtUp {
   }
 
   // A token changes nothing of what the account has taken, or of what guests have brought.
-  prove has_whole(pair.account, pair.guest) == has_whole(old pair.account, old pair.guest)
+  prove has_taken(pair.account, pair.guest) == has_taken(old pair.account, old pair.guest)
   prove every receipt: Text {
     if saves.was_brought_receipt(pair.account, receipt) {
       saves.was_brought_receipt(old pair.account, receipt)
@@ -412,7 +411,7 @@ pub fn make_catch_up(rules: Rules, edit pair: Pair) -> CaughtUp {
   }
 
   prove safety.repeats_nothing(pair.account, outcome.account)
-  prove is_bound(pair.guest, outcome.account) and has_whole(outcome.account, pair.guest)
+  prove is_bound(pair.guest, outcome.account) and has_taken(outcome.account, pair.guest)
   prove catches_up(pair.account, outcome.account, pair.guest)
 
   // The outcome is from before the token was added, so the commit ends that token and no other.
@@ -465,7 +464,7 @@ pub fn recover(edit pair: Pair) -> Recovery {
   // It accepts whatever a kill can leave of this account's guest, and refuses all else unwritten.
   claim if (is_recoverable(old pair.guest, old pair.account)
         or is_catching_up(old pair.guest, old pair.account))
-      and not is_taken(old pair.guest, old pair.account) {
+      and not belongs_to_another(old pair.guest, old pair.account) {
     succeeds or fails WriteFailed
   } else {
     fails Refusal and Pair.save_guest never called and Pair.save_account never called

@@ -6,8 +6,8 @@ import ./faults {
 }
 import ./fixtures { account_save, joined_account, tablet_explanation, with_copies, with_example }
 import ./helpers {
-  account_in, catching_up, caught_up, changed_reason, copy_save, guest_in, merge_command, paid_gems,
-  recover_command, refused_as, rival_command, taken_reason,
+  account_in, catching_up, caught_up, changed_reason, copy_save, guest_in, held_reason,
+  merge_command, paid_gems, recover_command, refused_as, rival_command,
 }
 
 test "an account that's restored from a backup can take its guest again" with scenarios {
@@ -113,7 +113,7 @@ test "no copy of the account frees a folder that another has caught up" with sce
     _ = run_until_disk_fails(catching_up("tablet", each(copies)), each(0..=5) * syncs_per_write)
     if copies.any(folder => is_credited("tablet", folder)) {
       for folder in copies { _ = run_command("recover tablet {folder}") }
-      expect run_command("merge tablet eero --rules rules.json") == refused_as(taken_reason)
+      expect run_command("merge tablet eero --rules rules.json") == refused_as(held_reason)
     }
 
     // Nor is it stuck, or credited twice.

@@ -9,7 +9,7 @@ import ./fixtures {
 }
 import ./helpers {
   account_in, all_saves, catching_up, caught_up, changed_reason, copy_reason, edit_account,
-  edit_guest, guest_in, not_caught_up, nothing_new, refused_as, taken_reason, write_guest,
+  edit_guest, guest_in, held_reason, not_caught_up, nothing_new, refused_as, write_guest,
 }
 
 test "a copy that was played on is previewed, caught up once, and shown" with scenarios {
@@ -42,7 +42,7 @@ test "a copy that was played on is previewed, caught up once, and shown" with sc
       When guest g1 caught up:
       {tablet_explanation}
       """
-    expect run_command("merge tablet eero --rules rules.json") == refused_as(taken_reason)
+    expect run_command("merge tablet eero --rules rules.json") == refused_as(held_reason)
     expect all_saves() == after
   })
 }
@@ -115,7 +115,7 @@ test "a folder with nothing new is absorbed, and leaves no explanation" with sce
     expect guest_in("tablet") == Guest { id: "g1", status: absorbed, progress }
     expect run_command("show account") == shown
     expect_already_joined("tablet")
-    expect run_command("merge tablet eero --rules rules.json") == refused_as(taken_reason)
+    expect run_command("merge tablet eero --rules rules.json") == refused_as(held_reason)
   })
 }
 
@@ -159,7 +159,7 @@ test "a catch-up refuses another account's guest, and one that hasn't joined" wi
   with_copies(() => {
     before = all_saves()
     option = each("", " --preview")
-    expect run_command(catching_up("phone", "eero") + option) == refused_as(taken_reason)
+    expect run_command(catching_up("phone", "eero") + option) == refused_as(held_reason)
     expect run_command(catching_up("tablet", "eero") + option)
       == refused_as("the account hasn't absorbed this guest; run `savemerge merge`")
     expect all_saves() == before

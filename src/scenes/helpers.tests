@@ -11,7 +11,7 @@ pub fn catching_up(folder: Str, account: Str = "account") -> Text {
   "catch-up {folder} {account} --rules rules.json"
 }
 
-pub const taken_reason = "this guest is reserved for account aino, or absorbed by it"
+pub const held_reason = "this guest is reserved for account aino, or absorbed by it"
 pub const copy_reason = "the account has already absorbed another copy of this guest; this one isn't caught up, so run `savemerge catch-up`"
 pub const changed_reason = "the guest has changed since the account absorbed it; both are left as they are until you run `savemerge catch-up`"
 pub const backup_reason = "this copy of the account doesn't know of the guest, so it can't release it; use the current copy, or merge into this one"

@@ -7,8 +7,8 @@ import ./fixtures {
   write_second_guest,
 }
 import ./helpers {
-  copy_reason, merge_command, preview_command, recover_command, refused_as, rival_command, save_in,
-  taken_reason,
+  copy_reason, held_reason, merge_command, preview_command, recover_command, refused_as,
+  rival_command, save_in,
 }
 
 test "a preview itemizes the merge, and changes nothing" with scenarios {
@@ -91,7 +91,7 @@ test "an absorbed guest is refused to another account, and its copy to the same 
   with_example(() => {
     expect run_command(merge_command).exit_code == 0
 
-    expect run_command(rival_command) == refused_as(taken_reason)
+    expect run_command(rival_command) == refused_as(held_reason)
 
     write_file("copy/save.json", guest_save)
     expect run_command("merge copy account --rules rules.json") == refused_as(copy_reason)
