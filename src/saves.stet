@@ -57,6 +57,12 @@ pub fn Absorption.has_taken(self, progress: Progress) -> Bool {
   @guest_progress == progress or @catch_ups.any(later => later.guest_progress == progress)
 }
 
+// Whether the account is waiting for any merge or catch-up of this guest under the token.
+pub fn Account.uses_token(self, guest_id: Str, token: Str) -> Bool {
+  @expecting.get(guest_id) == token
+    or (@absorbed.get(guest_id) is some(absorption) and absorption.expecting.has(token))
+}
+
 pub spec fn had_receipt(absorption: Absorption, receipt: Str) -> Bool {
   absorption.guest_progress.purchases.has(receipt)
     or any later in absorption.catch_ups { later.guest_progress.purchases.has(receipt) }

@@ -1,13 +1,18 @@
 // Tells from the two saves alone how far a merge or a catch-up between them has got.
-import ./saves { Account, Guest }
+import ./saves { Absorption, Account, Guest }
 
+// An account takes in a guest id by a merge, and any later folder with that id by a catch-up.
+pub type Kind = merge | catch_up
+
+// Until the account has the folder's progress, each case says which kind of transfer it needs.
 pub type Standing =
-  | free         // The guest belongs to nobody.
-  | uncommitted  // The account's save shows that one was begun, and wasn't committed.
-  | committed    // The account has the guest's progress.
-  // The guest is this account's, but the account's save knows nothing of its progress. That may be
-  // an older copy, such as a backup, and a newer one may have it.
-  | unrecorded
+  | free(Kind)         // The guest belongs to nobody.
+  | uncommitted(Kind)  // The account's save shows that one was begun, and wasn't committed.
+  | committed          // The account has the folder's progress.
+  // The guest is this account's, but the account's save neither has this progress nor expects it.
+  // Either the folder has been played on since it was taken, or the save is an older copy, such as
+  // a backup, and a newer one may have it.
+  | unrecorded(Kind)
 
 pub type Refusal =
   | held_by(account: Text)
@@ -28,37 +33,36 @@ pub Refusal is Shown {
   }
 }
 
-fn check_holder(guest: Guest, account: Account) {
+// Refuses a guest that's another account's.
+pub fn check_holder(guest: Guest, account: Account) {
   if guest.holder() is some(holder) and holder != account.id { fail Refusal.held_by(holder) }
 }
 
-// How far a catch-up has got, for a folder whose guest id the account has absorbed.
-pub fn of_catch_up(guest: Guest, account: Account) -> Standing {
-  check_holder(guest, account)
-  absorption = account.absorbed.get(guest.id) else fail Refusal.not_absorbed
+fn of_merge(guest: Guest, expected_token: Text?) -> Standing {
   match guest.status {
-    :free => if absorption.expecting.is_empty() { :free } else { :uncommitted }
-    :reserved(reservation) if absorption.expecting.has(reservation.token) => :uncommitted
-    else => if absorption.has_taken(guest.progress) { :committed } else { :unrecorded }
+    :free => if expected_token is none { :free(:merge) } else { :uncommitted(:merge) }
+    :reserved(reservation) if expected_token == reservation.token => :uncommitted(:merge)
+    else => :unrecorded(:merge)
   }
 }
 
-// The standing for `merge` and `recover`, which refuse a folder that needs a catch-up.
-pub fn of(guest: Guest, account: Account) -> Standing {
-  if account.absorbed.has(guest.id) {
-    return match of_catch_up(guest, account) {
-      :free => fail Refusal.copy_of_absorbed
-      :uncommitted => :uncommitted
-      :committed => :committed
-      // To call this finished would lose whatever the guest has bought or completed since.
-      :unrecorded => fail Refusal.played_since
-    }
-  }
-
-  check_holder(guest, account)
+fn of_catch_up(guest: Guest, absorption: Absorption) -> Standing {
   match guest.status {
-    :free => if account.expecting.has(guest.id) { :uncommitted } else { :free }
-    :reserved(reservation) if account.expecting.get(guest.id) == reservation.token => :uncommitted
-    else => :unrecorded
+    :free => if absorption.expecting.is_empty() {
+      :free(:catch_up)
+    } else {
+      :uncommitted(:catch_up)
+    }
+    :reserved(reservation) if absorption.expecting.has(reservation.token) => :uncommitted(:catch_up)
+    else => if absorption.has_taken(guest.progress) { :committed } else { :unrecorded(:catch_up) }
+  }
+}
+
+pub fn of(guest: Guest, account: Account) -> Standing {
+  check_holder(guest, account)
+  if account.absorbed.get(guest.id) is some(absorption) {
+    of_catch_up(guest, absorption)
+  } else {
+    of_merge(guest, account.expecting.get(guest.id))
   }
 }

@@ -25,7 +25,7 @@ import ./safety {
   is_recoverable, is_unchanged, leaves_others_alone, may_save_account,
 }
 import ./saves { Absorption, Account, CatchUp, Guest, Owner, Reservation }
-import ./standing { Refusal }
+import ./standing { Kind, Refusal }
 
 spec fn is_complete(pair: Pair) -> Bool {
   pair.guest.status is :absorbed(owner)
@@ -92,7 +92,7 @@ fn absorbing(
   combined
 }
 
-// Returns a token that none of the guest's catch-ups is using.
+// Returns a token that the account isn't already using for the guest.
 fn new_token(pair: Pair) -> Text {
   claim if pair.account.absorbed.get(pair.guest.id) is some(absorption) {
     not absorption.expecting.has(result)
@@ -100,21 +100,23 @@ fn new_token(pair: Pair) -> Text {
 
   loop {
     token = "{uuid.v4(Random.bytes(16))}"
-    absorption = pair.account.absorbed.get(pair.guest.id) else return token
-    if not absorption.expecting.has(token) { return token }
+    if not pair.account.uses_token(pair.guest.id, token) { return token }
   }
 }
 
-fn reserve(edit pair: Pair) {
-  proved require pair.guest.status is :free
+spec fn needs(pair: Pair, kind: Kind) -> Bool {
+  (kind is :catch_up) == has_absorbed(pair.account, pair.guest)
+}
+
+fn reserve(edit pair: Pair, kind: Kind) {
+  proved require needs(pair, kind), pair.guest.status is :free
   claim fails == has_write_failed()
 
   token = new_token(pair)
   var account = pair.account
-  if edit account.absorbed.get(pair.guest.id) is some(absorption) {
-    absorption.expecting.add(token)
-  } else {
-    account.expecting[pair.guest.id] = token
+  match kind {
+    :merge => account.expecting[pair.guest.id] = token
+    :catch_up => account.absorbed[pair.guest.id].expecting.add(token)
   }
 
   pair.save_account(account)
@@ -124,9 +126,10 @@ fn reserve(edit pair: Pair) {
   })
 }
 
-// Readies a guest for a copy of its account that doesn't know of it. Another copy may have
-// committed already, or may still expect the guest. So the reservation gets a token that no copy
-// expects, this one included, and from then on it can only be finished.
+// Readies a guest that's the account's already, and that this save doesn't expect. The folder may
+// have been played on since it was taken, or the save may be a backup. Either way, another copy of
+// the account may have committed, or may still expect the guest. So a reservation gets a token that
+// no copy expects, this one included, and from then on it can only be finished.
 fn forbid_release(edit pair: Pair) {
   proved require belongs_to(pair.guest, pair.account.id), not expects(pair.account, pair.guest)
   claim fails == has_write_failed()
@@ -136,7 +139,8 @@ fn forbid_release(edit pair: Pair) {
   pair.save_guest(guest)
 }
 
-fn release(edit pair: Pair) {
+fn release(edit pair: Pair, kind: Kind) {
+  proved require needs(pair, kind)
   proved require pair.guest.status is :free
     or (belongs_to(pair.guest, pair.account.id) and expects(pair.account, pair.guest))
   proved require not has_absorbed(pair.account, pair.guest)
@@ -146,7 +150,7 @@ fn release(edit pair: Pair) {
   pair.save_guest(Guest { ..pair.guest, status: :free })
 
   // A catch-up's token stays, since another copy may be reserved under it.
-  if pair.account.absorbed.has(pair.guest.id) { return }
+  if kind is :catch_up { return }
   var account = pair.account
   account.expecting.retain((id, _) => id != pair.guest.id)
   pair.save_account(account)
@@ -194,12 +198,16 @@ pub fn preview(rules: Rules, guest: Guest, account: Account) -> Outcome {
 
   claim if succeeds { is_outcome(rules, result, guest, account) }
 
-  if standing.of(guest, account) is :committed {
-    Outcome { guest_id: guest.id, account, is_new: false }
-  } else if account.absorbed.has(guest.id) {
-    fail Refusal.copy_of_absorbed  // Its catch-up wasn't committed.
-  } else {
-    Outcome { guest_id: guest.id, account: absorbing(rules, guest, account), is_new: true }
+  match standing.of(guest, account) {
+    :committed => Outcome { guest_id: guest.id, account, is_new: false }
+    :free(:merge) | :uncommitted(:merge) | :unrecorded(:merge) => Outcome {
+      guest_id: guest.id,
+      account: absorbing(rules, guest, account),
+      is_new: true,
+    }
+    :free(:catch_up) | :uncommitted(:catch_up) => fail Refusal.copy_of_absorbed
+    // To call this finished would lose whatever the guest has bought or completed since.
+    :unrecorded(:catch_up) => fail Refusal.played_since
   }
 }
 
@@ -243,13 +251,13 @@ pub fn join(rules: Rules, edit pair: Pair) -> Outcome {
 
   outcome = preview(rules, pair.guest, pair.account)  // Any refusal comes before the first write.
   match standing.of(pair.guest, pair.account) {
-    :free => reserve(edit pair)
+    :free(kind) => reserve(edit pair, kind)
     // With a new token, a copy of the account from the earlier attempt can't release the guest.
-    :uncommitted => {
-      release(edit pair)
-      reserve(edit pair)
+    :uncommitted(kind) => {
+      release(edit pair, kind)
+      reserve(edit pair, kind)
     }
-    :unrecorded => forbid_release(edit pair)
+    :unrecorded(_) => forbid_release(edit pair)
     :committed => {}
   }
 
@@ -313,11 +321,12 @@ fn with_catch_up(rules: Rules, guest: Guest, account: Account) -> CaughtUp {
     safety.refunds_only_new(report, account, guest)
   }
 
-  _ = standing.of_catch_up(guest, account)  // This refuses a guest that isn't this account's.
+  standing.check_holder(guest, account)
+  absorption = account.absorbed.get(guest.id) else fail Refusal.not_absorbed
   var outcome = CaughtUp { guest_id: guest.id, account, report: none }
 
   // Working it out again would undo any correction that has been made to the account since.
-  if account.absorbed[guest.id].has_taken(guest.progress) { return outcome }
+  if absorption.has_taken(guest.progress) { return outcome }
 
   merged = catch_up.combine(rules, account.progress, account.brought(), guest.progress)
   if catch_up.has_gains(merged.report) {
@@ -389,13 +398,13 @@ pub fn make_catch_up(rules: Rules, edit pair: Pair) -> CaughtUp {
 
   // Any refusal comes before the first write.
   outcome = preview_catch_up(rules, pair.guest, pair.account)
-  match standing.of_catch_up(pair.guest, pair.account) {
-    :free => reserve(edit pair)
-    :uncommitted => {
-      release(edit pair)
-      reserve(edit pair)
+  match standing.of(pair.guest, pair.account) {
+    :free(kind) => reserve(edit pair, kind)
+    :uncommitted(kind) => {
+      release(edit pair, kind)
+      reserve(edit pair, kind)
     }
-    :committed | :unrecorded => forbid_release(edit pair)
+    :committed | :unrecorded(_) => forbid_release(edit pair)
   }
 
   // A token changes nothing of what the account has taken, or of what guests have brought.
@@ -474,16 +483,20 @@ pub fn recover(edit pair: Pair) -> Recovery {
   claim succeeds or fails WriteFailed or folders.SaveFile.replace never called
 
   match standing.of(pair.guest, pair.account) {
-    :free => :nothing_to_do(pair.guest.id)
-    :uncommitted => {
-      release(edit pair)
-      id = pair.guest.id
-      if pair.account.absorbed.has(id) { :not_caught_up(id) } else { :released(id) }
+    :free(:merge) => :nothing_to_do(pair.guest.id)
+    :uncommitted(kind) => {
+      release(edit pair, kind)
+      match kind {
+        :merge => :released(pair.guest.id)
+        :catch_up => :not_caught_up(pair.guest.id)
+      }
     }
     :committed => {
       commit(edit pair, pair.account)
       :finished(Outcome { guest_id: pair.guest.id, account: pair.account, is_new: false })
     }
-    :unrecorded => fail Refusal.older_account
+    :free(:catch_up) => fail Refusal.copy_of_absorbed
+    :unrecorded(:merge) => fail Refusal.older_account
+    :unrecorded(:catch_up) => fail Refusal.played_since
   }
 }
