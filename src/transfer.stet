@@ -156,6 +156,20 @@ fn release(edit pair: Pair, kind: Kind) {
   pair.save_account(account)
 }
 
+// Does all that comes before a commit. The guest is then the account's, under a token that this run
+// drew if it's reserved.
+fn prepare(edit pair: Pair) {
+  match standing.of(pair.guest, pair.account) {
+    :free(kind) => reserve(edit pair, kind)
+    // With a new token, a copy of the account from the earlier attempt can't release the guest.
+    :uncommitted(kind) => {
+      release(edit pair, kind)
+      reserve(edit pair, kind)
+    }
+    :committed | :unrecorded(_) => forbid_release(edit pair)
+  }
+}
+
 fn commit(edit pair: Pair, combined: Account) {
   proved require belongs_to(pair.guest, pair.account.id), has_taken(combined, pair.guest)
   proved require may_save_account(pair.account, combined, pair.guest)
@@ -250,16 +264,10 @@ pub fn join(rules: Rules, edit pair: Pair) -> Outcome {
   }
 
   outcome = preview(rules, pair.guest, pair.account)  // Any refusal comes before the first write.
-  match standing.of(pair.guest, pair.account) {
-    :free(kind) => reserve(edit pair, kind)
-    // With a new token, a copy of the account from the earlier attempt can't release the guest.
-    :uncommitted(kind) => {
-      release(edit pair, kind)
-      reserve(edit pair, kind)
-    }
-    :unrecorded(_) => forbid_release(edit pair)
-    :committed => {}
-  }
+
+  // A merge that an earlier run committed needs no new attempt. It's just finished, as in
+  // `recover`.
+  if outcome.is_new { prepare(edit pair) }
 
   prove belongs_to(pair.guest, pair.account.id) and pair.guest.id == (old pair.guest).id
   prove identical(pair.guest.progress, old pair.guest.progress)
@@ -398,14 +406,10 @@ pub fn make_catch_up(rules: Rules, edit pair: Pair) -> CaughtUp {
 
   // Any refusal comes before the first write.
   outcome = preview_catch_up(rules, pair.guest, pair.account)
-  match standing.of(pair.guest, pair.account) {
-    :free(kind) => reserve(edit pair, kind)
-    :uncommitted(kind) => {
-      release(edit pair, kind)
-      reserve(edit pair, kind)
-    }
-    :committed | :unrecorded(_) => forbid_release(edit pair)
-  }
+
+  // Unlike a merge, a catch-up never just finishes an earlier run. Each is an attempt of its own,
+  // even with nothing new, so the claim about tokens has no exception for a folder that was taken.
+  prepare(edit pair)
 
   // A token changes nothing of what the account has taken, or of what guests have brought.
   prove has_taken(pair.account, pair.guest) == has_taken(old pair.account, old pair.guest)
