@@ -1,31 +1,17 @@
-// Moves a guest into an account. The folders may be on different disks, so no one write can change
-// both. A merge makes four, each of which is atomic, and durable before the next begins:
-//
-//   1. The account expects the guest, under a new token.
-//   2. The guest is reserved for the account, under that token.
-//   3. The account takes the combined progress, and records the guest. This is the commit.
-//   4. The guest is marked as absorbed.
-//
-// Recovery finishes a merge that got as far as step 3, and otherwise undoes steps 2 and 1.
-//
-// A catch-up makes the same writes. Its token is one of a set, so that copies of a guest don't
-// spoil each other's, and recovery leaves it there. A folder that's the account's already needs no
-// token, since it's never released.
-//
-// A killed run may have renamed a save and not synced it, so a power cut could still undo what it
-// shows. A step that an earlier run made is therefore written again before it's built on.
+// Carries out a merge, a catch-up or a recovery. Each works out its whole result first, and then
+// makes the writes in src/steps.stet.
 import json
-import uuid
 import ./catch_up
 import ./folders { Pair, WriteFailed, has_write_failed }
 import ./merge { Report }
 import ./rules { Conflict, Rules }
 import ./safety {
-  belongs_to, catches_up, expects, has_absorbed, has_taken, is_bound, is_catching_up,
-  is_recoverable, is_unchanged, leaves_others_alone, may_save_account,
+  belongs_to, catches_up, has_absorbed, has_taken, is_bound, is_catching_up, is_recoverable,
+  is_unchanged, leaves_others_alone,
 }
-import ./saves { Absorption, Account, CatchUp, Guest, Owner, Reservation }
-import ./standing { Kind, Refusal }
+import ./saves { Absorption, Account, CatchUp, Guest }
+import ./standing { Refusal }
+import ./steps
 
 spec fn is_complete(pair: Pair) -> Bool {
   pair.guest.status is :absorbed(owner)
@@ -90,93 +76,6 @@ fn absorbing(
   combined = with_guest(rules, guest, account)
   check_size(combined, max_bytes)
   combined
-}
-
-// Returns a token that the account isn't already using for the guest.
-fn new_token(pair: Pair) -> Text {
-  claim if pair.account.absorbed.get(pair.guest.id) is some(absorption) {
-    not absorption.expecting.has(result)
-  }
-
-  loop {
-    token = "{uuid.v4(Random.bytes(16))}"
-    if not pair.account.uses_token(pair.guest.id, token) { return token }
-  }
-}
-
-spec fn needs(pair: Pair, kind: Kind) -> Bool {
-  (kind is :catch_up) == has_absorbed(pair.account, pair.guest)
-}
-
-fn reserve(edit pair: Pair, kind: Kind) {
-  proved require needs(pair, kind), pair.guest.status is :free
-  claim fails == has_write_failed()
-
-  token = new_token(pair)
-  var account = pair.account
-  match kind {
-    :merge => account.expecting[pair.guest.id] = token
-    :catch_up => account.absorbed[pair.guest.id].expecting.add(token)
-  }
-
-  pair.save_account(account)
-  pair.save_guest(Guest {
-    ..pair.guest,
-    status: :reserved(Reservation { account: pair.account.id, token }),
-  })
-}
-
-// Readies a guest that's the account's already, and that this save doesn't expect. The folder may
-// have been played on since it was taken, or the save may be a backup. Either way, another copy of
-// the account may have committed, or may still expect the guest. So a reservation gets a token that
-// no copy expects, this one included, and from then on it can only be finished.
-fn forbid_release(edit pair: Pair) {
-  proved require belongs_to(pair.guest, pair.account.id), not expects(pair.account, pair.guest)
-  claim fails == has_write_failed()
-
-  var guest = pair.guest
-  if edit guest.status is :reserved(reservation) { reservation.token = new_token(pair) }
-  pair.save_guest(guest)
-}
-
-fn release(edit pair: Pair, kind: Kind) {
-  proved require needs(pair, kind)
-  proved require pair.guest.status is :free
-    or (belongs_to(pair.guest, pair.account.id) and expects(pair.account, pair.guest))
-  proved require not has_absorbed(pair.account, pair.guest)
-    or is_catching_up(pair.guest, pair.account)
-  claim fails == has_write_failed()
-
-  pair.save_guest(Guest { ..pair.guest, status: :free })
-
-  // A catch-up's token stays, since another copy may be reserved under it.
-  if kind is :catch_up { return }
-  var account = pair.account
-  account.expecting.retain((id, _) => id != pair.guest.id)
-  pair.save_account(account)
-}
-
-// Does all that comes before a commit. The guest is then the account's, under a token that this run
-// drew if it's reserved.
-fn prepare(edit pair: Pair) {
-  match standing.of(pair.guest, pair.account) {
-    :free(kind) => reserve(edit pair, kind)
-    // With a new token, a copy of the account from the earlier attempt can't release the guest.
-    :uncommitted(kind) => {
-      release(edit pair, kind)
-      reserve(edit pair, kind)
-    }
-    :committed | :unrecorded(_) => forbid_release(edit pair)
-  }
-}
-
-fn commit(edit pair: Pair, combined: Account) {
-  proved require belongs_to(pair.guest, pair.account.id), has_taken(combined, pair.guest)
-  proved require may_save_account(pair.account, combined, pair.guest)
-  claim fails == has_write_failed()
-
-  pair.save_account(combined)
-  pair.save_guest(Guest { ..pair.guest, status: :absorbed(Owner { account: pair.account.id }) })
 }
 
 // The account's save with the guest in it. `is_new` is false if an earlier run committed that.
@@ -259,19 +158,18 @@ pub fn join(rules: Rules, edit pair: Pair) -> Outcome {
   // under a token that this run drew, which no earlier copy can have.
   claim before Pair.save_account(saved, now) {
     if not is_unchanged(saved.account, now) and saved.guest.status is :reserved(reservation) {
-      any new_token returned token { token == reservation.token }
+      any steps.new_token returned token { token == reservation.token }
     }
   }
 
   outcome = preview(rules, pair.guest, pair.account)  // Any refusal comes before the first write.
 
-  // A merge that an earlier run committed needs no new attempt. It's just finished, as in
-  // `recover`.
-  if outcome.is_new { prepare(edit pair) }
+  // A merge that an earlier run committed needs no new attempt. It's only finished here.
+  if outcome.is_new { steps.prepare(edit pair) }
 
   prove belongs_to(pair.guest, pair.account.id) and pair.guest.id == (old pair.guest).id
   prove identical(pair.guest.progress, old pair.guest.progress)
-  commit(edit pair, outcome.account)
+  steps.commit(edit pair, outcome.account)
   outcome
 }
 
@@ -400,7 +298,7 @@ pub fn make_catch_up(rules: Rules, edit pair: Pair) -> CaughtUp {
   // A reserved folder only gets a token that this run drew, as in `join`.
   claim before Pair.save_account(saved, _) {
     if saved.guest.status is :reserved(reservation) {
-      any new_token returned token { token == reservation.token }
+      any steps.new_token returned token { token == reservation.token }
     }
   }
 
@@ -409,7 +307,7 @@ pub fn make_catch_up(rules: Rules, edit pair: Pair) -> CaughtUp {
 
   // Unlike a merge, a catch-up never just finishes an earlier run. Each is an attempt of its own,
   // even with nothing new, so the claim about tokens has no exception for a folder that was taken.
-  prepare(edit pair)
+  steps.prepare(edit pair)
 
   // A token changes nothing of what the account has taken, or of what guests have brought.
   prove has_taken(pair.account, pair.guest) == has_taken(old pair.account, old pair.guest)
@@ -428,7 +326,7 @@ pub fn make_catch_up(rules: Rules, edit pair: Pair) -> CaughtUp {
   prove catches_up(pair.account, outcome.account, pair.guest)
 
   // The outcome is from before the token was added, so the commit ends that token and no other.
-  commit(edit pair, outcome.account)
+  steps.commit(edit pair, outcome.account)
   outcome
 }
 
@@ -489,14 +387,14 @@ pub fn recover(edit pair: Pair) -> Recovery {
   match standing.of(pair.guest, pair.account) {
     :free(:merge) => :nothing_to_do(pair.guest.id)
     :uncommitted(kind) => {
-      release(edit pair, kind)
+      steps.release(edit pair, kind)
       match kind {
         :merge => :released(pair.guest.id)
         :catch_up => :not_caught_up(pair.guest.id)
       }
     }
     :committed => {
-      commit(edit pair, pair.account)
+      steps.commit(edit pair, pair.account)
       :finished(Outcome { guest_id: pair.guest.id, account: pair.account, is_new: false })
     }
     :free(:catch_up) => fail Refusal.copy_of_absorbed
