@@ -481,6 +481,17 @@ pub fn credit(
   lines
 }
 
+// Returns the account's balances, with each one that has a line as that line leaves it.
+pub fn settled(account: Map<Text, Balance>, lines: Map<Text, Settlement>) -> Map<Text, Balance> {
+  claim every name: Text {
+    result.get(name) == (lines.get(name)?.combined else account.get(name))
+  }
+
+  var combined = account
+  for name, line in lines { combined[name] = line.combined }
+  combined
+}
+
 // Compares a line with the one that there would be without caps. The player has less by just what
 // it says was dropped, and a cap never cuts into what there's room for.
 spec fn loses_only_dropped(line: Settlement, plain: Settlement, cap: Amount?) -> Bool {

@@ -11,30 +11,31 @@ fn giving(name: Str, amounts: [Amount]) -> Map<Text, Bundle> {
   bundles
 }
 
-fn settled(name: Str, account: Balance, guest: Balance, duplicated: [Amount]) -> Settlement {
+fn line_for(name: Str, account: Balance, guest: Balance, duplicated: [Amount]) -> Settlement {
   in_account = Map<Text, Balance>.of_pairs([(name, account)])
   in_guest = Map<Text, Balance>.of_pairs([(name, guest)])
   combine(game, in_account, in_guest, giving(name, duplicated), Map())[name]
 }
 
 test "a duplicate that's still there is taken back" {
-  line = settled("coins", Balance { earned: 600 }, Balance { earned: 700 }, [500, 100])
+  line = line_for("coins", Balance { earned: 600 }, Balance { earned: 700 }, [500, 100])
   expect (line.combined.earned, line.taken_back, line.forgiven) == (700, 600, 0)
 }
 
 test "a duplicate that one save has spent comes out of the other's coins" {
-  line = settled("coins", Balance { earned: 500 }, Balance { earned: 0 }, [500])
+  line = line_for("coins", Balance { earned: 500 }, Balance { earned: 0 }, [500])
   expect (line.combined.earned, line.taken_back, line.forgiven) == (0, 500, 0)
 }
 
 test "what's been spent is forgiven, and never taken from what was paid for" {
-  line = settled("coins", Balance { earned: 50, paid: 900 }, Balance { earned: 70, paid: 9 }, [500])
+  line =
+    line_for("coins", Balance { earned: 50, paid: 900 }, Balance { earned: 70, paid: 9 }, [500])
   expect line.combined == Balance { earned: 0, paid: 909 }
   expect (line.taken_back, line.forgiven) == (120, 380)
 }
 
 test "the higher balance has one copy of a reward already" {
-  line = settled("energy", Balance { earned: 3, paid: 1 }, Balance { earned: 5, paid: 2 }, [4])
+  line = line_for("energy", Balance { earned: 3, paid: 1 }, Balance { earned: 5, paid: 2 }, [4])
   expect line.combined == Balance { earned: 5, paid: 3 }
 }
 
@@ -50,14 +51,14 @@ test "only a reward that's in both saves is a duplicate, and needs a rule" {
 }
 
 test "a balance needs a rule, and has to fit" {
-  expect settled("gold", Balance {}, Balance {}, []) fails Conflict.no_rule("currencies", "gold")
+  expect line_for("gold", Balance {}, Balance {}, []) fails Conflict.no_rule("currencies", "gold")
 
   most = Int.max_value()
   full = each(Balance { earned: most }, Balance { paid: most })
-  expect settled("coins", full, Balance { earned: 1, paid: 1 }, []) fails Conflict.too_large(
+  expect line_for("coins", full, Balance { earned: 1, paid: 1 }, []) fails Conflict.too_large(
     "coins"
   )
-  expect settled("coins", Balance {}, Balance {}, [most, 1]) fails Conflict.too_large("coins")
+  expect line_for("coins", Balance {}, Balance {}, [most, 1]) fails Conflict.too_large("coins")
 }
 
 fn capped_at(cap: Amount) -> Rules {

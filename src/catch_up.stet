@@ -1,10 +1,11 @@
 // Works out what an account gains from a guest that it has absorbed before, and a report of it.
 // The guest's balances are ignored, since the saves can't show how much of them was counted.
-import ./balances { Credits, Settlement, held }
+import ./balances { Credits, held }
 import ./levels { is_completed }
-import ./merge { LevelChange, Merged, Report, new_receipts }
-import ./progress { Balance, Brought, Level, Progress }
+import ./merge { new_receipts }
+import ./progress { Brought, Level, Progress }
 import ./purchases
+import ./reports { Combined, LevelChange, Report, reports_new_rewards }
 import ./rules { Rules }
 
 // No balance is lower, and no completed level, receipt or reward of the account is missing.
@@ -49,7 +50,7 @@ pub spec fn adds_new_rewards(
   guest: Progress,
 ) -> Bool {
   report.duplicate_rewards.is_empty()
-    and merge.reports_new_rewards(now, report, account)
+    and reports_new_rewards(now, report, account)
     and every reward: Text {
       now.rewards.has(reward)
         == (account.rewards.has(reward)
@@ -187,17 +188,7 @@ fn changed_levels(
   changes
 }
 
-fn settled(account: Map<Text, Balance>, lines: Map<Text, Settlement>) -> Map<Text, Balance> {
-  claim every name: Text {
-    result.get(name) == (lines.get(name)?.combined else account.get(name))
-  }
-
-  var combined = account
-  for name, line in lines { combined[name] = line.combined }
-  combined
-}
-
-pub fn combine(rules: Rules, account: Progress, brought: Brought, guest: Progress) -> Merged {
+pub fn combine(rules: Rules, account: Progress, brought: Brought, guest: Progress) -> Combined {
   claim succeeds == can_combine(rules, account, brought, guest)
   claim if succeeds {
     is_fair(rules, result.progress, result.report, account, brought, guest)
@@ -213,7 +204,7 @@ pub fn combine(rules: Rules, account: Progress, brought: Brought, guest: Progres
   progress = Progress {
     levels: levels.catch_up(rules, account.levels, guest.levels),
     purchases: purchases.combine(account.purchases, receipts),
-    balances: settled(account.balances, settlements),
+    balances: balances.settled(account.balances, settlements),
     rewards: account.rewards.union(rewards),
   }
 
@@ -227,7 +218,7 @@ pub fn combine(rules: Rules, account: Progress, brought: Brought, guest: Progres
     balances: settlements,
   }
 
-  Merged { progress, report }
+  Combined { progress, report }
 }
 
 // Only a new receipt or reward can earn a refund or credit a balance.

@@ -1,3 +1,4 @@
+import ./progress { Balance }
 import ./rules { Conflict }
 
 fn game() -> Rules {

@@ -1,8 +1,8 @@
 // Puts saves, merges and catch-ups into words for the player.
 import printf
 import ./balances { Settlement }
-import ./merge { LevelChange, Report }
 import ./progress { Bundle, Progress }
+import ./reports { LevelChange, Report }
 import ./saves { Absorption, Guest, Save }
 import ./transfer { CaughtUp, Outcome, Recovery }
 

@@ -1,3 +1,4 @@
+import ./merge
 import ./progress { Balance, Brought, Level }
 import ./rules { Permanent, Rules }
 

@@ -1,25 +1,10 @@
 // Works out the combined progress of an account and a guest, and a report of how it came about.
-import ./balances { Settlement, counts_once, follows_cap, held, worth }
+import ./balances { counts_once, follows_cap, held, worth }
 import ./levels { is_completed }
-import ./progress { Balance, Brought, Bundle, Level, Progress }
+import ./progress { Brought, Progress }
 import ./purchases
+import ./reports { Combined, LevelChange, Report, reports_new_rewards }
 import ./rules { Rules }
-
-// `before` is none if the account had never played the level.
-pub data LevelChange { before: Level?, after: Level }
-
-// What became of each thing in the guest's save.
-pub data Report {
-  levels: Map<Text, LevelChange>,
-  new_purchases: Map<Text, Text>,
-  shared_purchases: Map<Text, Text>,
-  refunds: Map<Text, Bundle>,
-  new_rewards: List<Text>,
-  duplicate_rewards: Map<Text, Bundle>,
-  balances: Map<Text, Settlement>,
-}
-
-pub data Merged { progress: Progress, report: Report }
 
 // Returns the guest's receipts that the account doesn't hold, and that no guest has brought it
 // before. Only those can earn a refund.
@@ -164,14 +149,6 @@ pub spec fn reports_purchases(
   }
 }
 
-// The report has each reward that the account gains, once, and no other.
-pub spec fn reports_new_rewards(combined: Progress, report: Report, account: Progress) -> Bool {
-  report.new_rewards.all_distinct(reward => reward) and every reward: Text {
-    report.new_rewards.has(reward)
-      == (combined.rewards.has(reward) and not account.rewards.has(reward))
-  }
-}
-
 // The combined progress follows the rules, and each part of the report is true of it.
 pub spec fn is_fair(
   rules: Rules,
@@ -211,14 +188,6 @@ pub spec fn can_combine(
     and balances.can_combine(rules, account.balances, guest.balances, duplicates, refunds)
 }
 
-fn combined_balances(settlements: Map<Text, Settlement>) -> Map<Text, Balance> {
-  claim every name: Text { result.get(name) == settlements.get(name)?.combined }
-
-  var combined = Map<Text, Balance>()
-  for name, line in settlements { combined[name] = line.combined }
-  combined
-}
-
 fn new_rewards(account: Set<Text>, guest: Set<Text>) -> List<Text> {
   claim result.all_distinct(reward => reward)
   claim every reward: Text {
@@ -228,7 +197,7 @@ fn new_rewards(account: Set<Text>, guest: Set<Text>) -> List<Text> {
   guest.difference(account).keys()
 }
 
-pub fn combine(rules: Rules, account: Progress, brought: Brought, guest: Progress) -> Merged {
+pub fn combine(rules: Rules, account: Progress, brought: Brought, guest: Progress) -> Combined {
   claim succeeds == can_combine(rules, account, brought, guest)
   claim if succeeds {
     is_fair(rules, result.progress, result.report, account, brought, guest)
@@ -240,7 +209,7 @@ pub fn combine(rules: Rules, account: Progress, brought: Brought, guest: Progres
   progress = Progress {
     levels: levels.combine(rules, account.levels, guest.levels),
     purchases: purchases.combine(account.purchases, guest.purchases),
-    balances: combined_balances(settlements),
+    balances: balances.settled(account.balances, settlements),
     rewards: account.rewards.union(guest.rewards),
   }
 
@@ -256,5 +225,5 @@ pub fn combine(rules: Rules, account: Progress, brought: Brought, guest: Progres
     balances: settlements,
   }
 
-  Merged { progress, report }
+  Combined { progress, report }
 }

@@ -1,5 +1,5 @@
 // Plays two games by generated steps, and compares their merge with one ledger of both.
-import ./progress { Balance }
+import ./progress { Balance, Level }
 import ./rules { Consumable, Permanent }
 
 table Reward | coins: Int {

@@ -3,7 +3,8 @@
 // kill only cuts such a series short, so the rules hold wherever the program is killed. The last
 // four proofs are about catch-ups and refunds, and allow for any number of copies of a guest.
 import ./catch_up
-import ./merge { Report, loses_nothing }
+import ./merge { loses_nothing }
+import ./reports { Report }
 import ./saves { Absorption, Account, Guest, was_brought_receipt, was_brought_reward }
 
 pub spec fn belongs_to(guest: Guest, account_id: Str) -> Bool {

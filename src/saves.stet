@@ -1,7 +1,7 @@
 // The contents of save.json, which is a guest's save or an account's.
 import json { Json }
-import ./merge { Report }
 import ./progress { Brought, Progress }
+import ./reports { Report }
 
 pub type Id = Text where not it.is_empty(), "can't be blank"
 

@@ -3,7 +3,8 @@
 import json
 import ./catch_up
 import ./folders { Pair, WriteFailed, has_write_failed }
-import ./merge { Report }
+import ./merge
+import ./reports { Report }
 import ./rules { Conflict, Rules }
 import ./safety {
   belongs_to, catches_up, has_absorbed, has_taken, is_bound, is_catching_up, is_recoverable,

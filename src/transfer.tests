@@ -1,4 +1,5 @@
 import ./progress { Amount, Balance, Level, Progress }
+import ./saves { Owner }
 
 test "a combined save that couldn't be read back is refused" {
   guest = Guest { id: "g", progress: Progress {} }
@@ -160,7 +161,7 @@ test "any series of catch-ups gives what a ledger does" (
   var account = Account { id: "a", progress: Progress {} }
   for folder in [Folder.phone, Folder.laptop] {
     account = absorbing(game, guests[Int(folder)], account)
-    guests[Int(folder)].status = :absorbed(saves.Owner { account: "a" })
+    guests[Int(folder)].status = :absorbed(Owner { account: "a" })
   }
 
   seen = Set.of(first.purchases.keys()).union(first.rewards)
@@ -209,7 +210,7 @@ test "any series of catch-ups gives what a ledger does" (
         }
 
         account = outcome.account
-        guest.status = :absorbed(saves.Owner { account: "a" })
+        guest.status = :absorbed(Owner { account: "a" })
         expect preview_catch_up(game, guest, account)
           == CaughtUp { guest_id: guest.id, account, report: none }
       }
