@@ -2,8 +2,7 @@
 // The guest's balances are ignored, since the saves can't show how much of them was counted.
 import ./balances { Credits, held }
 import ./levels { is_completed }
-import ./merge { new_receipts }
-import ./progress { Brought, Level, Progress }
+import ./progress { Brought, Level, Progress, new_receipts, new_rewards }
 import ./purchases
 import ./reports { Combined, LevelChange, Report, reports_new_rewards }
 import ./rules { Rules }
@@ -128,17 +127,6 @@ pub spec fn can_combine(
     and purchases.receipts_agree(account.purchases, guest.purchases)
     and credits_for(rules, account, brought, guest) returns credits
     and balances.can_credit(rules, account.balances, credits)
-}
-
-fn new_rewards(account: Progress, brought: Brought, guest: Progress) -> Set<Text> {
-  claim every reward: Text {
-    result.has(reward)
-      == (guest.rewards.has(reward)
-        and not account.rewards.has(reward)
-        and not brought.rewards.has(reward))
-  }
-
-  guest.rewards.difference(account.rewards).difference(brought.rewards)
 }
 
 // Returns what the new receipts and rewards give, and the refunds that those receipts earn.

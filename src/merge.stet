@@ -1,27 +1,10 @@
 // Works out the combined progress of an account and a guest, and a report of how it came about.
 import ./balances { counts_once, follows_cap, held, worth }
 import ./levels { is_completed }
-import ./progress { Brought, Progress }
+import ./progress { Brought, Progress, new_receipts }
 import ./purchases
 import ./reports { Combined, LevelChange, Report, reports_new_rewards }
 import ./rules { Rules }
-
-// Returns the guest's receipts that the account doesn't hold, and that no guest has brought it
-// before. Only those can earn a refund.
-pub fn new_receipts(account: Progress, brought: Brought, guest: Progress) -> Map<Text, Text> {
-  claim every receipt: Text {
-    result.get(receipt)
-      == if account.purchases.has(receipt) or brought.receipts.has(receipt) {
-        none
-      } else {
-        guest.purchases.get(receipt)
-      }
-  }
-
-  guest.purchases.filter((receipt, _) => {
-    not account.purchases.has(receipt) and not brought.receipts.has(receipt)
-  })
-}
 
 // Nothing that was completed or paid for in either save is missing from `combined`.
 pub spec fn loses_nothing(combined: Progress, account: Progress, guest: Progress) -> Bool {
@@ -188,7 +171,8 @@ pub spec fn can_combine(
     and balances.can_combine(rules, account.balances, guest.balances, duplicates, refunds)
 }
 
-fn new_rewards(account: Set<Text>, guest: Set<Text>) -> List<Text> {
+// A merge adds each reward that the account doesn't hold, even one that isn't new.
+fn added_rewards(account: Set<Text>, guest: Set<Text>) -> List<Text> {
   claim result.all_distinct(reward => reward)
   claim every reward: Text {
     result.has(reward) == (guest.has(reward) and not account.has(reward))
@@ -220,7 +204,7 @@ pub fn combine(rules: Rules, account: Progress, brought: Brought, guest: Progres
     new_purchases: purchases.added(account.purchases, guest.purchases),
     shared_purchases: purchases.shared(account.purchases, guest.purchases),
     refunds,
-    new_rewards: new_rewards(account.rewards, guest.rewards),
+    new_rewards: added_rewards(account.rewards, guest.rewards),
     duplicate_rewards: duplicates,
     balances: settlements,
   }

@@ -48,3 +48,31 @@ pub fn Brought.add(edit self, more: Brought) {
   @receipts.add_all(more.receipts)
   @rewards.add_all(more.rewards)
 }
+
+// A guest's receipt or reward is *new* if the account doesn't hold it, and no guest has brought it
+// there before. Only a new receipt can earn a refund, and a catch-up adds only what's new.
+pub fn new_receipts(account: Progress, brought: Brought, guest: Progress) -> Map<Text, Text> {
+  claim every receipt: Text {
+    result.get(receipt)
+      == if account.purchases.has(receipt) or brought.receipts.has(receipt) {
+        none
+      } else {
+        guest.purchases.get(receipt)
+      }
+  }
+
+  guest.purchases.filter((receipt, _) => {
+    not account.purchases.has(receipt) and not brought.receipts.has(receipt)
+  })
+}
+
+pub fn new_rewards(account: Progress, brought: Brought, guest: Progress) -> Set<Text> {
+  claim every reward: Text {
+    result.has(reward)
+      == (guest.rewards.has(reward)
+        and not account.rewards.has(reward)
+        and not brought.rewards.has(reward))
+  }
+
+  guest.rewards.difference(account.rewards).difference(brought.rewards)
+}

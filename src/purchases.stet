@@ -1,5 +1,5 @@
 // Combines the purchases of two saves. Each Map here has the product for each store receipt.
-import ./progress { Bundle }
+import ./progress { Brought, Bundle, Progress, new_receipts }
 import ./rules { Conflict, Rules }
 
 pub spec fn has_all(kept: Map<Text, Text>, bought: Map<Text, Text>) -> Bool {
@@ -10,11 +10,10 @@ pub spec fn owns(purchases: Map<Text, Text>, product: Str) -> Bool {
   any _, bought in purchases { bought == product }
 }
 
-// The account has a receipt for the product, and the guest brings one that the account doesn't
-// have.
-pub spec fn is_paid_twice(account: Map<Text, Text>, guest: Map<Text, Text>, product: Str) -> Bool {
-  owns(account, product)
-    and any receipt, bought in guest { bought == product and not account.has(receipt) }
+// The account has a receipt for the product, and there's a new one for it too. Wherever it appears
+// here, `new` is what `new_receipts` returns, so it has none that's held or was brought before.
+pub spec fn is_paid_twice(account: Map<Text, Text>, new: Map<Text, Text>, product: Str) -> Bool {
+  owns(account, product) and owns(new, product)
 }
 
 // Each permanent product that was paid for twice has the refund in the rules, and nothing else has
@@ -22,11 +21,11 @@ pub spec fn is_paid_twice(account: Map<Text, Text>, guest: Map<Text, Text>, prod
 pub spec fn are_refunds_due(
   rules: Rules,
   account: Map<Text, Text>,
-  guest: Map<Text, Text>,
+  new: Map<Text, Text>,
   refunds: Map<Text, Bundle>,
 ) -> Bool {
   every product: Text {
-    if is_paid_twice(account, guest, product)
+    if is_paid_twice(account, new, product)
         and rules.purchases.get(product) is some(:permanent(permanent)) {
       refunds.get(product) == permanent.refund
     } else {
@@ -39,9 +38,10 @@ pub spec fn receipts_agree(account: Map<Text, Text>, guest: Map<Text, Text>) -> 
   every receipt, product in guest { not account.has(receipt) or account.get(receipt) == product }
 }
 
-pub spec fn has_rules(rules: Rules, account: Map<Text, Text>, guest: Map<Text, Text>) -> Bool {
-  every _, product in guest {
-    if is_paid_twice(account, guest, product) { rules.purchases.has(product) }
+// Each product that was paid for twice has a rule.
+pub spec fn can_refund(rules: Rules, account: Map<Text, Text>, new: Map<Text, Text>) -> Bool {
+  every _, product in new {
+    if is_paid_twice(account, new, product) { rules.purchases.has(product) }
   }
 }
 
@@ -71,7 +71,8 @@ pub fn combine(account: Map<Text, Text>, guest: Map<Text, Text>) -> Map<Text, Te
   combined
 }
 
-// Returns the guest's purchases that are new to the account.
+// Returns the guest's purchases that the account doesn't hold. A merge adds all of those, even one
+// that was brought before, and so isn't new.
 pub fn added(account: Map<Text, Text>, guest: Map<Text, Text>) -> Map<Text, Text> {
   claim every receipt: Text {
     result.get(receipt) == if account.has(receipt) { none } else { guest.get(receipt) }
@@ -89,34 +90,29 @@ pub fn shared(account: Map<Text, Text>, guest: Map<Text, Text>) -> Map<Text, Tex
   guest.filter((receipt, _) => account.has(receipt))
 }
 
-// Returns one refund for each permanent product that the account owns and the guest has bought
-// again.
-pub fn refunds(
-  rules: Rules,
-  account: Map<Text, Text>,
-  guest: Map<Text, Text>,
-) -> Map<Text, Bundle> {
-  claim succeeds == has_rules(rules, account, guest)
-  claim if succeeds { are_refunds_due(rules, account, guest, result) }
+// Returns one refund for each permanent product that the account owns and a new receipt is for.
+pub fn refunds(rules: Rules, account: Map<Text, Text>, new: Map<Text, Text>) -> Map<Text, Bundle> {
+  claim succeeds == can_refund(rules, account, new)
+  claim if succeeds { are_refunds_due(rules, account, new, result) }
 
   owned = Set.of(account.values())
   prove every product: Text { owned.has(product) == owns(account, product) }
 
   var due = Map<Text, Bundle>()
-  for receipt, product in guest {
+  for _, product in new {
     invariant every refunded, refund in due {
-      is_paid_twice(account, guest, refunded)
+      is_paid_twice(account, new, refunded)
         and rules.purchases.get(refunded) is some(:permanent(permanent))
         and refund == permanent.refund
     }
 
-    invariant every done, bought in guest {
-      if not _rest.has(done) and not account.has(done) and owns(account, bought) {
+    invariant every done, bought in new {
+      if not _rest.has(done) and owns(account, bought) {
         due.has(bought) or rules.purchases.get(bought) is some(:consumable(_))
       }
     }
 
-    if account.has(receipt) or not owned.has(product) or due.has(product) { continue }
+    if not owned.has(product) or due.has(product) { continue }
     match rules.purchases.get(product) else fail Conflict.no_rule("purchases", product) {
       :permanent(permanent) => due[product] = permanent.refund
       :consumable(_) => {}
@@ -126,30 +122,23 @@ pub fn refunds(
   due
 }
 
-// Restoring one of the account's receipts into the guest game neither earns a refund nor costs one.
+// Restoring a receipt into the guest game neither earns a refund nor costs one, if the account
+// holds it or a guest has brought it before.
 pub proof fn restoring_changes_no_refund(
   rules: Rules,
-  account: Map<Text, Text>,
-  guest: Map<Text, Text>,
-  restored: Map<Text, Text>,
+  account: Progress,
+  brought: Brought,
+  guest: Progress,
+  restored: Progress,
 ) {
   require every receipt: Text {
-    account.has(receipt) or restored.get(receipt) == guest.get(receipt)
+    account.purchases.has(receipt)
+      or brought.receipts.has(receipt)
+      or restored.purchases.get(receipt) == guest.purchases.get(receipt)
   }
 
-  claim if refunds(rules, account, guest) returns due {
-    refunds(rules, account, restored) returns still_due
+  claim if refunds(rules, account.purchases, new_receipts(account, brought, guest)) returns due {
+    refunds(rules, account.purchases, new_receipts(account, brought, restored)) returns still_due
       and every product: Text { still_due.get(product) == due.get(product) }
   }
-}
-
-// Once a guest's receipts are in the account, they earn nothing in a later merge.
-pub proof fn no_receipt_is_refunded_again(
-  rules: Rules,
-  account: Map<Text, Text>,
-  guest: Map<Text, Text>,
-) {
-  require has_all(account, guest)
-
-  claim refunds(rules, account, guest) returns due and every product: Text { not due.has(product) }
 }

@@ -25,20 +25,25 @@ test "a receipt can't be for two products" {
   ) fails Conflict.receipt_differs("a")
 }
 
+fn refunds_for(account: Map<Text, Text>, guest: Map<Text, Text>) -> Map<Text, Bundle> {
+  new = new_receipts(Progress { purchases: account }, Brought {}, Progress { purchases: guest })
+  refunds(game, account, new)
+}
+
 test "a permanent product that was bought in both saves is refunded once" {
-  due = refunds(game, bought("no_ads", ["a", "b"]), bought("no_ads", ["c", "d"]))
+  due = refunds_for(bought("no_ads", ["a", "b"]), bought("no_ads", ["c", "d"]))
   expect due == Map.of_pairs([("no_ads", hundred_gems)])
 }
 
 test "nothing else is refunded" {
-  expect refunds(game, bought("no_ads", ["a"]), bought("no_ads", ["a"])).is_empty()
-  expect refunds(game, bought("no_ads", ["a", "b"]), bought("no_ads", ["b"])).is_empty()
-  expect refunds(game, bought("gem_pouch", ["a"]), bought("gem_pouch", ["b"])).is_empty()
-  expect refunds(game, bought("retired", ["a"]), bought("no_ads", ["b"])).is_empty()
+  expect refunds_for(bought("no_ads", ["a"]), bought("no_ads", ["a"])).is_empty()
+  expect refunds_for(bought("no_ads", ["a", "b"]), bought("no_ads", ["b"])).is_empty()
+  expect refunds_for(bought("gem_pouch", ["a"]), bought("gem_pouch", ["b"])).is_empty()
+  expect refunds_for(bought("retired", ["a"]), bought("no_ads", ["b"])).is_empty()
 }
 
 test "a product that was bought in both saves needs a rule" {
-  expect refunds(game, bought("skin", ["a"]), bought("skin", ["b"])) fails Conflict.no_rule(
+  expect refunds_for(bought("skin", ["a"]), bought("skin", ["b"])) fails Conflict.no_rule(
     "purchases",
     "skin",
   )
