@@ -4,7 +4,7 @@ import ./balances { Credits, held }
 import ./levels { is_completed }
 import ./progress { Brought, Level, Progress, new_receipts, new_rewards }
 import ./purchases
-import ./reports { Combined, LevelChange, Report, reports_new_rewards }
+import ./reports { Combined, LevelChange, Report, reports_added_rewards }
 import ./rules { Rules }
 
 // No balance is lower, and no completed level, receipt or reward of the account is missing.
@@ -31,10 +31,10 @@ pub spec fn adds_new_receipts(
 ) -> Bool {
   report.shared_purchases.is_empty() and every receipt: Text {
     if account.purchases.has(receipt) or brought.receipts.has(receipt) {
-      not report.new_purchases.has(receipt)
+      not report.added_purchases.has(receipt)
         and now.purchases.get(receipt) == account.purchases.get(receipt)
     } else {
-      report.new_purchases.get(receipt) == guest.purchases.get(receipt)
+      report.added_purchases.get(receipt) == guest.purchases.get(receipt)
         and now.purchases.get(receipt) == guest.purchases.get(receipt)
     }
   }
@@ -49,7 +49,7 @@ pub spec fn adds_new_rewards(
   guest: Progress,
 ) -> Bool {
   report.duplicate_rewards.is_empty()
-    and reports_new_rewards(now, report, account)
+    and reports_added_rewards(now, report, account)
     and every reward: Text {
       now.rewards.has(reward)
         == (account.rewards.has(reward)
@@ -198,10 +198,10 @@ pub fn combine(rules: Rules, account: Progress, brought: Brought, guest: Progres
 
   report = Report {
     levels: changed_levels(progress.levels, account.levels, guest.levels),
-    new_purchases: receipts,
+    added_purchases: receipts,
     shared_purchases: Map(),
     refunds: credits.refunds,
-    new_rewards: rewards.keys(),
+    added_rewards: rewards.keys(),
     duplicate_rewards: Map(),
     balances: settlements,
   }
@@ -212,6 +212,6 @@ pub fn combine(rules: Rules, account: Progress, brought: Brought, guest: Progres
 // Only a new receipt or reward can earn a refund or credit a balance.
 pub fn has_gains(report: Report) -> Bool {
   not (report.levels.is_empty()
-    and report.new_purchases.is_empty()
-    and report.new_rewards.is_empty())
+    and report.added_purchases.is_empty()
+    and report.added_rewards.is_empty())
 }

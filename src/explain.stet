@@ -46,7 +46,8 @@ fn level_line(name: Str, change: LevelChange) -> Text {
 }
 
 fn purchase_lines(report: Report) -> List<Text> {
-  added = report.new_purchases.map((receipt, product) => "{product}: added, with receipt {receipt}")
+  added =
+    report.added_purchases.map((receipt, product) => "{product}: added, with receipt {receipt}")
   shared = report.shared_purchases.map((receipt, product) => {
     "{product}: already in the account, with receipt {receipt}"
   })
@@ -60,7 +61,7 @@ fn purchase_lines(report: Report) -> List<Text> {
 }
 
 fn reward_lines(report: Report) -> List<Text> {
-  kept = report.new_rewards.map(reward => "{reward}: collected only as a guest, and kept")
+  kept = report.added_rewards.map(reward => "{reward}: collected only as a guest, and kept")
   duplicates = report.duplicate_rewards.map((reward, gave) => {
     "{reward}: collected in both saves, and counted once ({amounts(gave)})"
   })

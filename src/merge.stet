@@ -3,7 +3,7 @@ import ./balances { counts_once, follows_cap, held, worth }
 import ./levels { is_completed }
 import ./progress { Brought, Progress, new_receipts }
 import ./purchases
-import ./reports { Combined, LevelChange, Report, reports_new_rewards }
+import ./reports { Combined, LevelChange, Report, reports_added_rewards }
 import ./rules { Rules }
 
 // Nothing that was completed or paid for in either save is missing from `combined`.
@@ -112,8 +112,8 @@ pub spec fn reports_levels(
   }
 }
 
-// The report has each of the guest's receipts, as either new or shared, and the account gains just
-// the new ones.
+// The report has each of the guest's receipts, as either added or shared, and the account gains
+// just the added ones.
 pub spec fn reports_purchases(
   combined: Progress,
   report: Report,
@@ -123,10 +123,10 @@ pub spec fn reports_purchases(
   every receipt: Text {
     if account.purchases.has(receipt) {
       report.shared_purchases.get(receipt) == guest.purchases.get(receipt)
-        and not report.new_purchases.has(receipt)
+        and not report.added_purchases.has(receipt)
     } else {
-      report.new_purchases.get(receipt) == guest.purchases.get(receipt)
-        and report.new_purchases.get(receipt) == combined.purchases.get(receipt)
+      report.added_purchases.get(receipt) == guest.purchases.get(receipt)
+        and report.added_purchases.get(receipt) == combined.purchases.get(receipt)
         and not report.shared_purchases.has(receipt)
     }
   }
@@ -149,7 +149,7 @@ pub spec fn is_fair(
     and pays_refunds(rules, combined, report, account, brought, guest)
     and reports_levels(combined, report, account, guest)
     and reports_purchases(combined, report, account, guest)
-    and reports_new_rewards(combined, report, account)
+    and reports_added_rewards(combined, report, account)
 }
 
 // No rule that's needed is missing, no receipt is for two products, and every total fits. The two
@@ -201,10 +201,10 @@ pub fn combine(rules: Rules, account: Progress, brought: Brought, guest: Progres
     levels: Map.of(guest.levels.keys(), name => {
       (name, LevelChange { before: account.levels.get(name), after: progress.levels[name] })
     }),
-    new_purchases: purchases.added(account.purchases, guest.purchases),
+    added_purchases: purchases.added(account.purchases, guest.purchases),
     shared_purchases: purchases.shared(account.purchases, guest.purchases),
     refunds,
-    new_rewards: added_rewards(account.rewards, guest.rewards),
+    added_rewards: added_rewards(account.rewards, guest.rewards),
     duplicate_rewards: duplicates,
     balances: settlements,
   }
