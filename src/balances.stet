@@ -1,8 +1,9 @@
 // Combines the balances of two saves, less the rewards that both have collected, or credits what a
 // catch-up brings.
 import json { Json }
+import ./bundles { add_bundle, amount_of, mentions, times, total, worth }
 import ./progress { Amount, Balance, Bundle }
-import ./rules { Conflict, CurrencyRule, Rules, add, fits, multiply }
+import ./rules { Conflict, CurrencyRule, Rules, add, fits }
 
 // How one combined balance was worked out.
 pub data Settlement {
@@ -42,17 +43,6 @@ pub spec fn follows_cap(line: Settlement, cap: Amount?, floor: Int) -> Bool {
 
 pub spec fn held(balances: Map<Text, Balance>, name: Str) -> Balance {
   balances.get(name) else Balance {}
-}
-
-pub spec fn gives(bundles: Map<Text, Bundle>, name: Str) -> Bool {
-  any _, bundle in bundles { bundle.has(name) }
-}
-
-pub spec fn worth(bundles: Map<Text, Bundle>, name: Str) -> Int {
-  claim result >= 0
-  claim gives(bundles, name) or result == 0
-
-  bundles.values().sum(bundle => bundle.get(name) else 0)
 }
 
 // `duplicated` is what the rewards that are in both saves gave to each of them.
@@ -110,43 +100,6 @@ fn capped(line: Settlement, cap: Amount?, floor: Amount) -> Settlement {
   }
 }
 
-spec fn amount_of(bundle: Bundle, name: Str) -> Int { bundle.get(name) else 0 }
-
-fn add_bundle(edit sums: Bundle, bundle: Bundle) {
-  claim succeeds == every name: Text { fits(amount_of(old sums, name) + amount_of(bundle, name)) }
-  claim if succeeds {
-    every name: Text {
-      sums.has(name) == ((old sums).has(name) or bundle.has(name))
-        and amount_of(sums, name) == amount_of(old sums, name) + amount_of(bundle, name)
-    }
-  }
-
-  for name, amount in bundle { sums[name] = add(name, sums.get(name) else 0, amount) }
-}
-
-// Returns all that the bundles give together.
-fn total(bundles: Map<Text, Bundle>) -> Bundle {
-  claim succeeds == every name: Text { fits(worth(bundles, name)) }
-  claim if succeeds {
-    every name: Text {
-      result.has(name) == gives(bundles, name) and amount_of(result, name) == worth(bundles, name)
-    }
-  }
-
-  var sums: Bundle = Map()
-  all = bundles.values()
-  for at, bundle in all {
-    invariant every name: Text {
-      sums.has(name) == all[..at].any(done => done.has(name))
-        and amount_of(sums, name) == all[..at].sum(done => done.get(name) else 0)
-    }
-
-    add_bundle(edit sums, bundle)
-  }
-
-  sums
-}
-
 pub spec fn has_reward_rules(rules: Rules, account: Set<Text>, guest: Set<Text>) -> Bool {
   every reward in guest { not account.has(reward) or rules.rewards.has(reward) }
 }
@@ -180,7 +133,7 @@ pub spec fn is_involved(
   refunds: Map<Text, Bundle>,
   name: Str,
 ) -> Bool {
-  account.has(name) or guest.has(name) or gives(duplicates, name) or gives(refunds, name)
+  account.has(name) or guest.has(name) or mentions(duplicates, name) or mentions(refunds, name)
 }
 
 // Each currency or item that's involved has a rule, and its totals fit.
@@ -307,20 +260,6 @@ pub spec fn can_buy(rules: Rules, receipts: Map<Text, Text>) -> Bool {
     and every name: Text { fits(amount_bought(rules, receipts, name)) }
 }
 
-fn times(bundle: Bundle, count: Amount) -> Bundle {
-  claim succeeds == every name: Text { fits(amount_of(bundle, name) * count) }
-  claim if succeeds {
-    every name: Text {
-      result.has(name) == bundle.has(name)
-        and amount_of(result, name) == amount_of(bundle, name) * count
-    }
-  }
-
-  var multiplied: Bundle = Map()
-  for name, amount in bundle { multiplied[name] = multiply(name, amount, count) }
-  multiplied
-}
-
 // Returns all that the receipts give together. It goes by product, since many receipts for a
 // product of many items would otherwise take quadratic time.
 pub fn bought(rules: Rules, receipts: Map<Text, Text>) -> Bundle {
@@ -393,7 +332,7 @@ pub fn rewarded(rules: Rules, rewards: Set<Text>) -> Map<Text, Bundle> {
 pub data Credits { bought: Bundle, rewards: Map<Text, Bundle>, refunds: Map<Text, Bundle> }
 
 pub spec fn is_credited(credits: Credits, name: Str) -> Bool {
-  credits.bought.has(name) or gives(credits.rewards, name) or gives(credits.refunds, name)
+  credits.bought.has(name) or mentions(credits.rewards, name) or mentions(credits.refunds, name)
 }
 
 // Each credited balance has a rule, and its totals fit.

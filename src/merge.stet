@@ -1,5 +1,6 @@
 // Works out the combined progress of an account and a guest, and a report of how it came about.
-import ./balances { counts_once, follows_cap, held, worth }
+import ./balances { counts_once, follows_cap, held }
+import ./bundles { worth }
 import ./levels { is_completed }
 import ./progress { Brought, Progress, new_receipts }
 import ./purchases
