@@ -1,5 +1,3 @@
-import ./rules { Consumable, Permanent }
-
 const game = Rules {
   currencies: Map.of_pairs([("coins", :sum), ("energy", :highest)]),
   rewards: Map.of_pairs([("welcome", Map.of_pairs([("coins", 500)]))]),
@@ -11,9 +9,10 @@ fn giving(name: Str, amounts: [Amount]) -> Map<Text, Bundle> {
   bundles
 }
 
+fn holding(balances: [(Text, Balance)]) -> Map<Text, Balance> { Map.of_pairs(balances) }
+
 fn line_for(name: Str, account: Balance, guest: Balance, duplicated: [Amount]) -> Settlement {
-  in_account = Map<Text, Balance>.of_pairs([(name, account)])
-  in_guest = Map<Text, Balance>.of_pairs([(name, guest)])
+  (in_account, in_guest) = (holding([(name, account)]), holding([(name, guest)]))
   combine(game, in_account, in_guest, giving(name, duplicated), Map())[name]
 }
 
@@ -83,46 +82,6 @@ test "a total that's too large for one amount is capped exactly" {
   expect line.combined == Balance { paid: most } and line.dropped == Dropped { amount: most, cap }
 }
 
-fn gems(amount: Amount) -> Bundle { Map.of_pairs([("gems", amount)]) }
-
-const shop = Rules {
-  purchases: Map.of_pairs([
-    ("pouch", :consumable(Consumable { gives: gems(80) })),
-    ("vault", :consumable(Consumable { gives: gems(Int.max_value()) })),
-    ("tip", :consumable(Consumable { gives: Map() })),
-    ("mystery", :consumable(Consumable {})),
-    ("sled", :permanent(Permanent { refund: gems(100), gives: gems(5) })),
-    ("no_ads", :permanent(Permanent { refund: gems(100), gives: Map() })),
-    ("hat", :permanent(Permanent {})),
-  ]),
-}
-
-fn receipts_for(products: [Text]) -> Map<Text, Text> {
-  var receipts = Map<Text, Text>()
-  for index, product in products { receipts["receipt {index}"] = product }
-  receipts
-}
-
-test "each receipt gives what its product does" {
-  expect bought(shop, receipts_for(["pouch", "sled", "pouch", "sled", "no_ads"])) == gems(170)
-  expect bought(shop, receipts_for(["tip", "no_ads"])).is_empty()
-}
-
-test "a receipt's product needs a rule, which has to say what it gives" {
-  expect bought(shop, receipts_for(["skin"])) fails Conflict.no_rule("purchases", "skin")
-  product = each("mystery", "hat")
-  expect bought(shop, receipts_for([product])) fails Conflict.no_gives(product)
-}
-
-test "what the receipts give has to fit" {
-  expect bought(shop, receipts_for(["vault"])) == gems(Int.max_value())
-  expect bought(shop, receipts_for(["vault", each("vault", "sled")])) fails Conflict.too_large(
-    "gems"
-  )
-}
-
-fn holding(balances: [(Text, Balance)]) -> Map<Text, Balance> { Map.of_pairs(balances) }
-
 fn earning(name: Str, amounts: [Amount]) -> Credits {
   Credits { bought: Map(), rewards: giving(name, amounts), refunds: Map() }
 }
@@ -139,7 +98,7 @@ test "only the credited balances are settled, in the account's order with new na
   all_sums = Rules { currencies: Map.of(names, name => (name, CurrencyRule.sum)) }
   account = holding([("gold", Balance {}), ("energy", Balance {}), ("coins", Balance { paid: 1 })])
   credits = Credits {
-    bought: gems(80),
+    bought: Map.of_pairs([("gems", 80)]),
     rewards: giving("coins", [5]),
     refunds: giving("energy", [7]),
   }

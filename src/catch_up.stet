@@ -2,6 +2,7 @@
 // The guest's balances are ignored, since the saves can't show how much of them was counted.
 import ./balances { Credits, held }
 import ./levels { is_completed }
+import ./products
 import ./progress { Brought, Level, Progress, new_receipts, new_rewards }
 import ./purchases
 import ./reports { Combined, LevelChange, Report, reports_added_rewards }
@@ -132,19 +133,19 @@ pub spec fn can_combine(
 // Returns what the new receipts and rewards give, and the refunds that those receipts earn.
 pub fn credits_for(rules: Rules, account: Progress, brought: Brought, guest: Progress) -> Credits {
   claim succeeds
-    == (balances.can_buy(rules, new_receipts(account, brought, guest))
+    == (products.can_buy(rules, new_receipts(account, brought, guest))
       and balances.has_rules(rules, new_rewards(account, brought, guest)))
 
   claim if succeeds {
     spec receipts = new_receipts(account, brought, guest)
-    balances.is_bought(rules, result.bought, receipts)
+    products.is_bought(rules, result.bought, receipts)
       and balances.are_rewarded(rules, result.rewards, new_rewards(account, brought, guest))
       and purchases.are_refunds_due(rules, account.purchases, receipts, result.refunds)
   }
 
   receipts = new_receipts(account, brought, guest)
   Credits {
-    bought: balances.bought(rules, receipts),
+    bought: products.bought(rules, receipts),
     rewards: balances.rewarded(rules, new_rewards(account, brought, guest)),
     refunds: purchases.refunds(rules, account.purchases, receipts),
   }
