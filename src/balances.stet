@@ -100,32 +100,6 @@ fn capped(line: Settlement, cap: Amount?, floor: Amount) -> Settlement {
   }
 }
 
-pub spec fn has_reward_rules(rules: Rules, account: Set<Text>, guest: Set<Text>) -> Bool {
-  every reward in guest { not account.has(reward) or rules.rewards.has(reward) }
-}
-
-// Returns what each reward that's in both saves gave.
-pub fn duplicates(rules: Rules, account: Set<Text>, guest: Set<Text>) -> Map<Text, Bundle> {
-  claim succeeds == has_reward_rules(rules, account, guest)
-  claim if succeeds {
-    every reward: Text {
-      if account.has(reward) and guest.has(reward) {
-        result.has(reward) and result.get(reward) == rules.rewards.get(reward)
-      } else {
-        not result.has(reward)
-      }
-    }
-  }
-
-  var found = Map<Text, Bundle>()
-  for reward in guest {
-    if not account.has(reward) { continue }
-    found[reward] = rules.rewards.get(reward) else fail Conflict.no_rule("rewards", reward)
-  }
-
-  found
-}
-
 pub spec fn is_involved(
   account: Map<Text, Balance>,
   guest: Map<Text, Balance>,
@@ -221,30 +195,6 @@ pub fn combine(
   }
 
   lines
-}
-
-pub spec fn has_rules(rules: Rules, rewards: Set<Text>) -> Bool {
-  every reward in rewards { rules.rewards.has(reward) }
-}
-
-pub spec fn are_rewarded(rules: Rules, bundles: Map<Text, Bundle>, rewards: Set<Text>) -> Bool {
-  every reward: Text {
-    bundles.has(reward) == rewards.has(reward)
-      and if rewards.has(reward) { bundles.get(reward) == rules.rewards.get(reward) }
-  }
-}
-
-// Returns what each of the rewards gives.
-pub fn rewarded(rules: Rules, rewards: Set<Text>) -> Map<Text, Bundle> {
-  claim succeeds == has_rules(rules, rewards)
-  claim if succeeds { are_rewarded(rules, result, rewards) }
-
-  var found = Map<Text, Bundle>()
-  for reward in rewards {
-    found[reward] = rules.rewards.get(reward) else fail Conflict.no_rule("rewards", reward)
-  }
-
-  found
 }
 
 // What a catch-up has to credit: all that its receipts give, and each reward and each refund.

@@ -1,7 +1,4 @@
-const game = Rules {
-  currencies: Map.of_pairs([("coins", :sum), ("energy", :highest)]),
-  rewards: Map.of_pairs([("welcome", Map.of_pairs([("coins", 500)]))]),
-}
+const game = Rules { currencies: Map.of_pairs([("coins", :sum), ("energy", :highest)]) }
 
 fn giving(name: Str, amounts: [Amount]) -> Map<Text, Bundle> {
   var bundles = Map<Text, Bundle>()
@@ -42,11 +39,6 @@ test "a refund or a spent duplicate needs no balance in either save" {
   line = combine(game, Map(), Map(), giving("coins", [500]), giving("coins", [30]))["coins"]
   expect line.combined == Balance { earned: 0, paid: 30 } and line.forgiven == 500
   expect combine(game, Map(), Map(), Map(), giving("coins", [30]))["coins"].refunded == 30
-}
-
-test "only a reward that's in both saves is a duplicate, and needs a rule" {
-  expect duplicates(game, Set.of(["welcome", "a"]), Set.of(["b", "welcome"])) == game.rewards
-  expect duplicates(game, Set.of(["a"]), Set.of(["a"])) fails Conflict.no_rule("rewards", "a")
 }
 
 test "a balance needs a rule, and has to fit" {
@@ -110,9 +102,7 @@ test "only the credited balances are settled, in the account's order with new na
   ]
 }
 
-test "a new reward and a credited balance need rules, and the total has to fit" {
-  expect rewarded(game, Set.of(["welcome"])) == game.rewards
-  expect rewarded(game, Set.of(["a"])) fails Conflict.no_rule("rewards", "a")
+test "a credited balance needs a rule, and its total has to fit" {
   expect credit(game, Map(), earning("gold", [1])) fails Conflict.no_rule("currencies", "gold")
 
   full = holding([("coins", Balance { earned: Int.max_value() })])

@@ -6,6 +6,7 @@ import ./products
 import ./progress { Brought, Level, Progress, new_receipts, new_rewards }
 import ./purchases
 import ./reports { Combined, LevelChange, Report, reports_added_rewards }
+import ./rewards
 import ./rules { Rules }
 
 // No balance is lower, and no completed level, receipt or reward of the account is missing.
@@ -134,19 +135,19 @@ pub spec fn can_combine(
 pub fn credits_for(rules: Rules, account: Progress, brought: Brought, guest: Progress) -> Credits {
   claim succeeds
     == (products.can_buy(rules, new_receipts(account, brought, guest))
-      and balances.has_rules(rules, new_rewards(account, brought, guest)))
+      and rewards.can_look_up(rules, new_rewards(account, brought, guest)))
 
   claim if succeeds {
     spec receipts = new_receipts(account, brought, guest)
     products.is_bought(rules, result.bought, receipts)
-      and balances.are_rewarded(rules, result.rewards, new_rewards(account, brought, guest))
+      and rewards.are_looked_up(rules, result.rewards, new_rewards(account, brought, guest))
       and purchases.are_refunds_due(rules, account.purchases, receipts, result.refunds)
   }
 
   receipts = new_receipts(account, brought, guest)
   Credits {
     bought: products.bought(rules, receipts),
-    rewards: balances.rewarded(rules, new_rewards(account, brought, guest)),
+    rewards: rewards.look_up(rules, new_rewards(account, brought, guest)),
     refunds: purchases.refunds(rules, account.purchases, receipts),
   }
 }
@@ -187,14 +188,14 @@ pub fn combine(rules: Rules, account: Progress, brought: Brought, guest: Progres
 
   purchases.check_receipts(account.purchases, guest.purchases)
   receipts = new_receipts(account, brought, guest)
-  rewards = new_rewards(account, brought, guest)
+  collected = new_rewards(account, brought, guest)
   credits = credits_for(rules, account, brought, guest)
   settlements = balances.credit(rules, account.balances, credits)
   progress = Progress {
     levels: levels.catch_up(rules, account.levels, guest.levels),
     purchases: purchases.combine(account.purchases, receipts),
     balances: balances.settled(account.balances, settlements),
-    rewards: account.rewards.union(rewards),
+    rewards: account.rewards.union(collected),
   }
 
   report = Report {
@@ -202,7 +203,7 @@ pub fn combine(rules: Rules, account: Progress, brought: Brought, guest: Progres
     added_purchases: receipts,
     shared_purchases: Map(),
     refunds: credits.refunds,
-    added_rewards: rewards.keys(),
+    added_rewards: collected.keys(),
     duplicate_rewards: Map(),
     balances: settlements,
   }

@@ -5,6 +5,7 @@ import ./levels { is_completed }
 import ./progress { Brought, Progress, new_receipts }
 import ./purchases
 import ./reports { Combined, LevelChange, Report, reports_added_rewards }
+import ./rewards
 import ./rules { Rules }
 
 // Nothing that was completed or paid for in either save is missing from `combined`.
@@ -168,18 +169,8 @@ pub spec fn can_combine(
       account.purchases,
       new_receipts(account, brought, guest),
     ) returns refunds
-    and balances.duplicates(rules, account.rewards, guest.rewards) returns duplicates
+    and rewards.duplicates(rules, account.rewards, guest.rewards) returns duplicates
     and balances.can_combine(rules, account.balances, guest.balances, duplicates, refunds)
-}
-
-// A merge adds each reward that the account doesn't hold, even one that isn't new.
-fn added_rewards(account: Set<Text>, guest: Set<Text>) -> List<Text> {
-  claim result.all_distinct(reward => reward)
-  claim every reward: Text {
-    result.has(reward) == (guest.has(reward) and not account.has(reward))
-  }
-
-  guest.difference(account).keys()
 }
 
 pub fn combine(rules: Rules, account: Progress, brought: Brought, guest: Progress) -> Combined {
@@ -189,7 +180,7 @@ pub fn combine(rules: Rules, account: Progress, brought: Brought, guest: Progres
   }
 
   refunds = purchases.refunds(rules, account.purchases, new_receipts(account, brought, guest))
-  duplicates = balances.duplicates(rules, account.rewards, guest.rewards)
+  duplicates = rewards.duplicates(rules, account.rewards, guest.rewards)
   settlements = balances.combine(rules, account.balances, guest.balances, duplicates, refunds)
   progress = Progress {
     levels: levels.combine(rules, account.levels, guest.levels),
@@ -205,7 +196,7 @@ pub fn combine(rules: Rules, account: Progress, brought: Brought, guest: Progres
     added_purchases: purchases.added(account.purchases, guest.purchases),
     shared_purchases: purchases.shared(account.purchases, guest.purchases),
     refunds,
-    added_rewards: added_rewards(account.rewards, guest.rewards),
+    added_rewards: rewards.added(account.rewards, guest.rewards),
     duplicate_rewards: duplicates,
     balances: settlements,
   }
