@@ -1,5 +1,5 @@
-// Combines the balances of two saves, less the rewards that both have collected, or credits what a
-// catch-up brings.
+// Settles and caps the account's balances. A merge adds the guest's, less the rewards that both
+// have collected, and a catch-up credits what's new.
 import json { Json }
 import ./bundles { amount_of, mentions, total, worth }
 import ./progress { Amount, Balance, Bundle }
@@ -59,14 +59,17 @@ pub spec fn counts_once(line: Settlement, duplicated: Int) -> Bool {
   }
 }
 
-fn settle(
-  name: Str,
-  rule: CurrencyRule,
-  account: Balance,
+// What one of the account's balances meets in a merge or a catch-up.
+data Incoming {
   guest: Balance,
   duplicated: Amount,
   refunded: Amount,
-) -> Settlement {
+  floor: Amount,  // No cap takes the earned part below this.
+}
+
+fn settle(name: Str, rule: CurrencyRule, account: Balance, incoming: Incoming) -> Settlement {
+  Incoming { guest, duplicated, refunded, .. } = incoming
+
   // A refund is for money, so it counts as paid for.
   paid = add(name, add(name, account.paid, guest.paid), refunded)
   (pooled, owed) = match rule {
@@ -98,6 +101,35 @@ fn capped(line: Settlement, cap: Amount?, floor: Amount) -> Settlement {
     combined: Balance { ..line.combined, earned: room },
     dropped: Dropped { amount: line.combined.earned - room, cap: most },
   }
+}
+
+// Returns a line for each name. `incoming_for` is given the name, and what the account has of it.
+fn settle_each(
+  rules: Rules,
+  account: Map<Text, Balance>,
+  names: Set<Text>,
+  incoming_for: fn(Str, Balance) -> Incoming,
+) -> Map<Text, Settlement> {
+  var lines = Map<Text, Settlement>()
+  for name in names {
+    rule = rules.currencies.get(name) else fail Conflict.no_rule("currencies", name)
+    was = account.get(name) else Balance {}
+    incoming = incoming_for(name, was)
+    lines[name] = capped(settle(name, rule, was, incoming), rules.caps.get(name), incoming.floor)
+  }
+
+  lines
+}
+
+// Returns the account's balances, with each one that has a line as that line leaves it.
+pub fn settled(account: Map<Text, Balance>, lines: Map<Text, Settlement>) -> Map<Text, Balance> {
+  claim every name: Text {
+    result.get(name) == (lines.get(name)?.combined else account.get(name))
+  }
+
+  var combined = account
+  for name, line in lines { combined[name] = line.combined }
+  combined
 }
 
 pub spec fn is_involved(
@@ -180,21 +212,12 @@ pub fn combine(
     names.has(name) == is_involved(account, guest, duplicates, refunds, name)
   }
 
-  var lines = Map<Text, Settlement>()
-  for name in names {
-    line = settle(
-      name,
-      rules.currencies.get(name) else fail Conflict.no_rule("currencies", name),
-      account.get(name) else Balance {},
-      guest.get(name) else Balance {},
-      duplicated.get(name) else 0,
-      refunded.get(name) else 0,
-    )
-
-    lines[name] = capped(line, rules.caps.get(name), floor: 0)
-  }
-
-  lines
+  settle_each(rules, account, names, (name, _) => Incoming {
+    guest: guest.get(name) else Balance {},
+    duplicated: duplicated.get(name) else 0,
+    refunded: refunded.get(name) else 0,
+    floor: 0,
+  })
 }
 
 // What a catch-up has to credit: all that its receipts give, and each reward and each refund.
@@ -271,33 +294,13 @@ pub fn credit(
   names = credited_names(account, credits.bought, earned, refunded)
   prove every name: Text { names.has(name) == is_credited(credits, name) }
 
-  var lines = Map<Text, Settlement>()
-  for name in names {
-    line = settle(
-      name,
-      rules.currencies.get(name) else fail Conflict.no_rule("currencies", name),
-      account.get(name) else Balance {},
-      Balance { earned: earned.get(name) else 0, paid: credits.bought.get(name) else 0 },
-      0,
-      refunded.get(name) else 0,
-    )
-
+  settle_each(rules, account, names, (name, was) => Incoming {
+    guest: Balance { earned: earned.get(name) else 0, paid: credits.bought.get(name) else 0 },
+    duplicated: 0,
+    refunded: refunded.get(name) else 0,
     // A catch-up never lowers a balance, so a cap only drops what the rewards have added.
-    lines[name] = capped(line, rules.caps.get(name), floor: line.account.earned)
-  }
-
-  lines
-}
-
-// Returns the account's balances, with each one that has a line as that line leaves it.
-pub fn settled(account: Map<Text, Balance>, lines: Map<Text, Settlement>) -> Map<Text, Balance> {
-  claim every name: Text {
-    result.get(name) == (lines.get(name)?.combined else account.get(name))
-  }
-
-  var combined = account
-  for name, line in lines { combined[name] = line.combined }
-  combined
+    floor: was.earned,
+  })
 }
 
 // Compares a line with the one that there would be without caps. The player has less by just what
