@@ -39,6 +39,9 @@ type SaveFile { path: Path, name: Text, seen: List<u8> }
 // may have locked, so a save is only ever written through `opened`.
 type LockedFolder { path: Path, opened: io.Folder, lock: io.Lock }
 
+// A save that was read under its folder's lock, and so may be replaced.
+type LockedSave { folder: LockedFolder, file: SaveFile }
+
 // Returns the name in `folder` of the file that `path` is, or that its links end at. One that's
 // anywhere else is refused, since the folder's lock wouldn't keep the game away from it.
 fn real_name(folder: Path, path: Path) -> Text {
@@ -93,9 +96,9 @@ fn LockedFolder.check_in_place(self) {
 
 // Replaces the file in one rename, and syncs it and its folder. It fails if a program that ignores
 // the lock has written the file meanwhile, or has put another file or folder in its place.
-fn LockedFolder.replace_if_unchanged(self, file: SaveFile, contents: [u8]) {
+fn LockedSave.replace_if_unchanged(self, contents: [u8]) {
   claim before file_changes.with_uncommitted_file_in(folder, name, _, _) {
-    identical(folder, @opened) and name == file.name
+    identical(folder, @folder.opened) and name == @file.name
   }
 
   claim never uses files except [
@@ -107,40 +110,41 @@ fn LockedFolder.replace_if_unchanged(self, file: SaveFile, contents: [u8]) {
     io.Folder.sync,
   ]
 
-  file_changes.with_uncommitted_file_in(@opened, file.name, SaveOptions {}, draft => {
+  file_changes.with_uncommitted_file_in(@folder.opened, @file.name, SaveOptions {}, draft => {
     if Disk.write_at(draft.file, 0, contents) is :failed(reason) {
-      fail io.error(file.path, reason)
+      fail io.error(@file.path, reason)
     }
 
-    if Disk.sync(draft.file, whole: true) is :failed(reason) { fail io.error(file.path, reason) }
+    if Disk.sync(draft.file, whole: true) is :failed(reason) { fail io.error(@file.path, reason) }
 
     // This comes after the sync, which may be slow, so that a change is unlikely to follow it.
-    is_in_place = @is_at(@path, "") and @is_at(file.path, file.name)
-    if not is_in_place or @opened.read(file.name) != file.seen {
-      fail io.error(file.path, :changed)
+    is_in_place = @folder.is_at(@folder.path, "") and @folder.is_at(@file.path, @file.name)
+    if not is_in_place or @folder.opened.read(@file.name) != @file.seen {
+      fail io.error(@file.path, :changed)
     }
 
     draft.commit_unsynced()
   })
 
-  @opened.sync()
+  @folder.opened.sync()
 }
 
-pub spec fn has_write_failed() -> Bool { LockedFolder.replace_if_unchanged failed _ }
+pub spec fn has_write_failed() -> Bool { LockedSave.replace_if_unchanged failed _ }
 
-fn SaveFile.replace(edit self, folder: LockedFolder, save: Save) {
-  claim never uses files except [LockedFolder.replace_if_unchanged]
-  claim before LockedFolder.replace_if_unchanged(locked, file, contents) {
-    identical(locked, folder) and identical(file, old self) and contents == saves.encode(save).bytes
+fn LockedSave.replace(edit self, save: Save) {
+  claim never uses files except [LockedSave.replace_if_unchanged]
+  claim before LockedSave.replace_if_unchanged(locked, contents) {
+    identical(locked, old self) and contents == saves.encode(save).bytes
   }
 
   claim fails == has_write_failed()
-  claim if succeeds { LockedFolder.replace_if_unchanged returned _ }
-  claim @path == old @path and @name == old @name
+  claim if succeeds { LockedSave.replace_if_unchanged returned _ }
+  claim identical(@folder, old @folder)
+  claim @file.path == old @file.path and @file.name == old @file.name
 
   contents = saves.encode(save).into_bytes()
-  folder.replace_if_unchanged(self, contents) catch cause { fail WriteFailed { cause } }
-  @seen = contents
+  @replace_if_unchanged(contents) catch cause { fail WriteFailed { cause } }
+  @file.seen = contents
 }
 
 // The folder is locked, and not save.json, since each write puts a new file at that name. The
@@ -166,10 +170,8 @@ fn lock(path: Path) -> LockedFolder {
 pub type Pair {
   pub readonly guest: Guest,
   pub readonly account: Account,
-  guest_file: SaveFile,
-  account_file: SaveFile,
-  guest_lock: LockedFolder,
-  account_lock: LockedFolder,
+  guest_save: LockedSave,
+  account_save: LockedSave,
 }
 
 pub fn Pair.open(guest_folder: Path, account_folder: Path) -> Pair {
@@ -177,24 +179,25 @@ pub fn Pair.open(guest_folder: Path, account_folder: Path) -> Pair {
   claim before load(folder) { lock(folder) returned _ }
   claim if succeeds {
     any load(folder) returned loaded {
-      folder == guest_folder and identical(loaded, (Save.guest(result.guest), result.guest_file))
+      folder == guest_folder
+        and identical(loaded, (Save.guest(result.guest), result.guest_save.file))
     }
   }
 
   claim if succeeds {
     any load(folder) returned loaded {
       folder == account_folder
-        and identical(loaded, (Save.account(result.account), result.account_file))
+        and identical(loaded, (Save.account(result.account), result.account_save.file))
     }
   }
 
   // Each is written through the folder that was locked for it.
   claim if succeeds {
     any lock(folder) returned held {
-      folder == guest_folder and identical(held, result.guest_lock)
+      folder == guest_folder and identical(held, result.guest_save.folder)
     }
       and any lock(folder) returned held {
-        folder == account_folder and identical(held, result.account_lock)
+        folder == account_folder and identical(held, result.account_save.folder)
       }
   }
 
@@ -203,16 +206,16 @@ pub fn Pair.open(guest_folder: Path, account_folder: Path) -> Pair {
   }
 
   // Every run locks a guest before an account, so two merges never wait for each other.
-  guest_lock = lock(guest_folder)
+  locked_guest = lock(guest_folder)
   (:guest(guest), guest_file) = load(guest_folder) else fail BadFile {
     path: guest_folder.display(),
     reason: "this is an account's save, not a guest's",
   }
 
-  account_lock = lock(account_folder)
+  locked_account = lock(account_folder)
 
   // The guest's folder or its link may have been replaced during that wait too.
-  guest_lock.check_in_place()
+  locked_guest.check_in_place()
   if real_name(guest_folder, guest_file.path) != guest_file.name {
     fail InUse { folder: guest_folder.display() }
   }
@@ -222,36 +225,34 @@ pub fn Pair.open(guest_folder: Path, account_folder: Path) -> Pair {
     reason: "this is a guest's save, not an account's",
   }
 
-  Pair { guest, account, guest_file, account_file, guest_lock, account_lock }
+  guest_save = LockedSave { folder: locked_guest, file: guest_file }
+  account_save = LockedSave { folder: locked_account, file: account_file }
+  Pair { guest, account, guest_save, account_save }
 }
 
 pub fn Pair.save_guest(edit self, take guest: Guest) {
   proved require safety.may_save_guest(@guest, guest, @account)
-  claim before SaveFile.replace(file, folder, save) {
-    identical(file, old @guest_file)
-      and identical(folder, old @guest_lock)
-      and save is :guest(saved)
-      and identical(saved, guest)
+  claim before LockedSave.replace(locked, save) {
+    identical(locked, old @guest_save) and save is :guest(saved) and identical(saved, guest)
   }
 
-  claim if succeeds { SaveFile.replace returned _ and identical(@guest, guest) }
+  claim if succeeds { LockedSave.replace returned _ and identical(@guest, guest) }
 
-  @guest_file.replace(@guest_lock, :guest(guest))
+  @guest_save.replace(:guest(guest))
   @guest = guest
 }
 
 pub fn Pair.save_account(edit self, take account: Account) {
   proved require safety.may_save_account(@account, account, @guest)
-  claim before SaveFile.replace(file, folder, save) {
-    identical(file, old @account_file)
-      and identical(folder, old @account_lock)
-      and save is :account(saved)
-      and identical(saved, account)
+  claim before LockedSave.replace(locked, save) {
+    identical(locked, old @account_save) and save is :account(saved) and identical(saved, account)
   }
 
-  claim if succeeds { SaveFile.replace returned _ and identical(@account, account) }
+  claim if succeeds {
+    LockedSave.replace returned _ and identical(@account, account)
+  }
 
-  @account_file.replace(@account_lock, :account(account))
+  @account_save.replace(:account(account))
   @account = account
 }
 

@@ -18,10 +18,10 @@ claim never uses files except [
   files.read,
   io.Folder.open_to_edit,
   io.Folder.lock,
-  folders.SaveFile.replace,
+  folders.LockedSave.replace,
 ]
 
-claim before folders.SaveFile.replace(_, _, _) { folders.SaveFile.replace never failed }
+claim before folders.LockedSave.replace(_, _) { folders.LockedSave.replace never failed }
 
 // Absorbs a guest's game into an existing player's save.
 type Command =
@@ -52,13 +52,13 @@ CatchUp is cli.Cli { rules as "--rules FILE" }
 
 // Returns what to print. The folders are unlocked by then, so a slow reader holds nobody up.
 fn run(command: Command) -> Text {
-  claim if command is :preview(_, _, _) | :show(_) { folders.SaveFile.replace never called }
+  claim if command is :preview(_, _, _) | :show(_) { folders.LockedSave.replace never called }
   claim if command is :catch_up(_, _, options) and options.preview {
-    folders.SaveFile.replace never called
+    folders.LockedSave.replace never called
   }
 
   claim (fails WriteFailed) == has_write_failed()
-  claim succeeds or fails WriteFailed or folders.SaveFile.replace never called
+  claim succeeds or fails WriteFailed or folders.LockedSave.replace never called
 
   // Only opening the files or the transfer itself can stop a command. It has no refusals of its
   // own.
@@ -138,7 +138,7 @@ fn print(output: Str) -> u8 {
 
 fn main() -> u8 {
   // The exit code says whether anything was changed, and whether a recovery is needed.
-  claim if result == 1 or result == 2 { folders.SaveFile.replace never called }
+  claim if result == 1 or result == 2 { folders.LockedSave.replace never called }
   claim (result == 3) == has_write_failed()
 
   // 0 means that the help was printed, or that the command was carried out and its output was.

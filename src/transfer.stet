@@ -146,7 +146,7 @@ pub fn join(rules: Rules, edit pair: Pair) -> Outcome {
 
   // A write that fails is always reported, and any other failure comes before the first write.
   claim (fails WriteFailed) == has_write_failed()
-  claim succeeds or fails WriteFailed or folders.SaveFile.replace never called
+  claim succeeds or fails WriteFailed or folders.LockedSave.replace never called
 
   // Even in a merge that's cut short, the only progress that's committed is what was previewed.
   claim before Pair.save_account(_, now) {
@@ -285,7 +285,7 @@ pub fn make_catch_up(rules: Rules, edit pair: Pair) -> CaughtUp {
   }
 
   claim (fails WriteFailed) == has_write_failed()
-  claim succeeds or fails WriteFailed or folders.SaveFile.replace never called
+  claim succeeds or fails WriteFailed or folders.LockedSave.replace never called
 
   // Even if it's cut short, each write of the account either adds a token, or commits what was
   // previewed for a folder that can't be released afterward.
@@ -383,7 +383,7 @@ pub fn recover(edit pair: Pair) -> Recovery {
   }
 
   claim (fails WriteFailed) == has_write_failed()
-  claim succeeds or fails WriteFailed or folders.SaveFile.replace never called
+  claim succeeds or fails WriteFailed or folders.LockedSave.replace never called
 
   match standing.of(pair.guest, pair.account) {
     :free(:merge) => :nothing_to_do(pair.guest.id)
