@@ -13,7 +13,8 @@ const lock_wait = 5s
 // A file that can't be used, and why not.
 pub data BadFile { path: Text, reason: Text }
 
-// Another program has a save folder's lock.
+// Another program has a save folder's lock, or may have: the folder was replaced, or its save's
+// link was pointed elsewhere, while this run waited for a lock.
 pub data InUse { folder: Text }
 
 // The new save may or may not be in place, so the command has to stop.
@@ -84,18 +85,40 @@ fn load(folder: Path) -> (Save, SaveFile) {
   (save, SaveFile { path, name, seen: contents })
 }
 
-// Whether `path` still leads to what has that name in this folder, where "" is the folder itself.
-fn LockedFolder.is_at(self, path: Path, name: Str) -> Bool {
-  io.stat(path) is some(found) and @opened.stat(name) is some(own) and found.is_same_file(own)
+// This and the next three functions are all the checks for a folder or a link that was replaced.
+// They're made after each wait for a lock, and just before each rename.
+fn LockedFolder.is_in_place(self) -> Bool {
+  io.stat(@path) is some(found) and @opened.stat() is some(own) and found.is_same_file(own)
 }
 
 // Refuses a folder that has been replaced, since this run doesn't have the new one's lock.
 fn LockedFolder.check_in_place(self) {
-  if not @is_at(@path, "") { fail InUse { folder: @path.display() } }
+  if not @is_in_place() { fail InUse { folder: @path.display() } }
+}
+
+// Also refuses a save whose link has been pointed elsewhere since it was read.
+fn LockedSave.check_in_place(self) {
+  @folder.check_in_place()
+  if real_name(@folder.path, @file.path) != @file.name {
+    fail InUse { folder: @folder.path.display() }
+  }
+}
+
+// Whether the paths still lead to this folder and this file, and it holds what this run last saw.
+fn LockedSave.is_unchanged(self) -> Bool {
+  @folder.is_in_place()
+    and io.stat(@file.path) is some(found)
+    and @folder.opened.stat(@file.name) is some(own)
+    and found.is_same_file(own)
+    and @folder.opened.read(@file.name) == @file.seen
 }
 
 // Replaces the file in one rename, and syncs it and its folder. It fails if a program that ignores
 // the lock has written the file meanwhile, or has put another file or folder in its place.
+//
+// The write is made by hand, since std's `replace_if_unchanged` takes a path, which may by now lead
+// to a folder that the game has locked. `io.Folder.save` does write through an open folder, but it
+// allows for no check between the sync and the rename.
 fn LockedSave.replace_if_unchanged(self, contents: [u8]) {
   claim before file_changes.with_uncommitted_file_in(folder, name, _, _) {
     identical(folder, @folder.opened) and name == @file.name
@@ -118,11 +141,7 @@ fn LockedSave.replace_if_unchanged(self, contents: [u8]) {
     if Disk.sync(draft.file, whole: true) is :failed(reason) { fail io.error(@file.path, reason) }
 
     // This comes after the sync, which may be slow, so that a change is unlikely to follow it.
-    is_in_place = @folder.is_at(@folder.path, "") and @folder.is_at(@file.path, @file.name)
-    if not is_in_place or @folder.opened.read(@file.name) != @file.seen {
-      fail io.error(@file.path, :changed)
-    }
-
+    if not @is_unchanged() { fail io.error(@file.path, :changed) }
     draft.commit_unsynced()
   })
 
@@ -212,20 +231,14 @@ pub fn Pair.open(guest_folder: Path, account_folder: Path) -> Pair {
     reason: "this is an account's save, not a guest's",
   }
 
+  guest_save = LockedSave { folder: locked_guest, file: guest_file }
   locked_account = lock(account_folder)
-
-  // The guest's folder or its link may have been replaced during that wait too.
-  locked_guest.check_in_place()
-  if real_name(guest_folder, guest_file.path) != guest_file.name {
-    fail InUse { folder: guest_folder.display() }
-  }
-
+  guest_save.check_in_place()  // It may have been replaced during that wait too.
   (:account(account), account_file) = load(account_folder) else fail BadFile {
     path: account_folder.display(),
     reason: "this is a guest's save, not an account's",
   }
 
-  guest_save = LockedSave { folder: locked_guest, file: guest_file }
   account_save = LockedSave { folder: locked_account, file: account_file }
   Pair { guest, account, guest_save, account_save }
 }
