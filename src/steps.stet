@@ -16,7 +16,7 @@
 // A killed run may have renamed a save and not synced it, so a power cut could still undo what it
 // shows. A step that an earlier run made is therefore written again before it's built on.
 import uuid
-import ./folders { Pair, has_write_failed }
+import ./folders { Pair, WriteFailed, has_write_failed }
 import ./safety { belongs_to, expects, has_absorbed, has_taken, is_catching_up, may_save_account }
 import ./saves { Account, Guest, Owner, Reservation }
 import ./standing { Kind }
@@ -88,6 +88,27 @@ pub fn release(edit pair: Pair, kind: Kind) {
 // Does all that comes before a commit. The guest is then the account's, under a token that this run
 // drew if it's reserved.
 pub fn prepare(edit pair: Pair) {
+  proved require pair.guest.status is :free or belongs_to(pair.guest, pair.account.id)
+  claim fails == has_write_failed()
+  claim if fails { fails WriteFailed }
+  claim if succeeds {
+    belongs_to(pair.guest, pair.account.id)
+      and pair.account.id == (old pair.account).id
+      and pair.guest.id == (old pair.guest).id
+      and identical(pair.guest.progress, old pair.guest.progress)
+  }
+
+  // The account gains nothing but a token, which for a catch-up is one that it didn't have.
+  claim if succeeds {
+    safety.leaves_others_alone(old pair.account, pair.account, pair.guest)
+      and if needs(old pair, :merge) {
+        safety.is_unchanged(old pair.account, pair.account)
+      } else {
+        safety.adds_token(old pair.account, pair.account, pair.guest)
+          and not expects(old pair.account, pair.guest)
+      }
+  }
+
   match standing.of(pair.guest, pair.account) {
     :free(kind) => reserve(edit pair, kind)
     // With a new token, a copy of the account from the earlier attempt can't release the guest.
@@ -103,6 +124,13 @@ pub fn commit(edit pair: Pair, combined: Account) {
   proved require belongs_to(pair.guest, pair.account.id), has_taken(combined, pair.guest)
   proved require may_save_account(pair.account, combined, pair.guest)
   claim fails == has_write_failed()
+  claim if succeeds {
+    identical(pair.account, combined)
+      and pair.guest.id == (old pair.guest).id
+      and identical(pair.guest.progress, old pair.guest.progress)
+      and pair.guest.status is :absorbed(owner)
+      and owner.account == combined.id
+  }
 
   pair.save_account(combined)
   pair.save_guest(Guest { ..pair.guest, status: :absorbed(Owner { account: pair.account.id }) })

@@ -170,6 +170,8 @@ pub fn join(rules: Rules, edit pair: Pair) -> Outcome {
 
   prove belongs_to(pair.guest, pair.account.id) and pair.guest.id == (old pair.guest).id
   prove identical(pair.guest.progress, old pair.guest.progress)
+  prove leaves_others_alone(pair.account, outcome.account, pair.guest)
+  prove if outcome.is_new { safety.absorbs(pair.account, outcome.account, pair.guest) }
   steps.commit(edit pair, outcome.account)
   outcome
 }
