@@ -96,8 +96,6 @@ pub fn refunds(rules: Rules, account: Map<Text, Text>, new: Map<Text, Text>) -> 
   claim if succeeds { are_refunds_due(rules, account, new, result) }
 
   owned = Set.of(account.values())
-  prove every product: Text { owned.has(product) == owns(account, product) }
-
   var due = Map<Text, Bundle>()
   for _, product in new {
     invariant every refunded, refund in due {

@@ -98,7 +98,7 @@ pub fn prepare(edit pair: Pair) {
       and identical(pair.guest.progress, old pair.guest.progress)
   }
 
-  // The account gains nothing but a token, which for a catch-up is one that it didn't have.
+  // The account gains nothing but the guest's token, which in a catch-up it didn't have before.
   claim if succeeds {
     safety.leaves_others_alone(old pair.account, pair.account, pair.guest)
       and if needs(old pair, :merge) {
@@ -106,6 +106,10 @@ pub fn prepare(edit pair: Pair) {
       } else {
         safety.adds_token(old pair.account, pair.account, pair.guest)
           and not expects(old pair.account, pair.guest)
+          and every token in pair.account.absorbed[pair.guest.id].expecting {
+            (old pair.account).absorbed[pair.guest.id].expecting.has(token)
+              or safety.has_token(pair.guest, token)
+          }
       }
   }
 

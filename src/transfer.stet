@@ -320,6 +320,12 @@ pub fn make_catch_up(rules: Rules, edit pair: Pair) -> CaughtUp {
     }
   }
 
+  prove every reward: Text {
+    if saves.was_brought_reward(pair.account, reward) {
+      saves.was_brought_reward(old pair.account, reward)
+    }
+  }
+
   prove if outcome.report is some(report) {
     safety.refunds_only_new(report, pair.account, pair.guest)
   }
