@@ -36,7 +36,7 @@ into another save, rules 1, 2, 4 and 7 have the limits in README.md, and the rul
 - A receipt that's in both saves is kept once. After a refund, both of the product's receipts are kept.
 - An account never works out a merge again, even if the rules or savemerge have changed. For any folder
   that it has absorbed or caught up, `merge` and `recover` answer that the guest had already joined,
-  with the merge's explanation. Only `show` has a catch-up's.
+  with the merge's explanation, until that folder's progress changes. `show` has a catch-up's.
 
 ## Catching up
 - `"gives": null` is the same as leaving `gives` out.
